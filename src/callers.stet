@@ -1,0 +1,44 @@
+// Who is calling, and which roles may use a route.
+import server/http { SignedIn }
+import server/verbs
+import ./refusal { Refusal }
+
+pub type Role = office | inspector | contractor
+
+pub fn role_of(name: Str) -> Role {
+  if name == "office" {
+    :office
+  } else if name.starts_with("inspector") {
+    :inspector
+  } else {
+    :contractor
+  }
+}
+
+test role_of {
+  "office"     => :office
+  "Office"     => :contractor
+  "office2"    => :contractor
+  "inspector"  => :inspector
+  "inspector1" => :inspector
+  "Inspector1" => :contractor
+  "ann"        => :contractor
+}
+
+// The roles that may use a route.
+pub trait Audience { const roles: List<Role> }
+
+pub type Office {}
+pub Office is Audience { roles = [:office] }
+
+// A handler's first parameter, as in `Caller<Office>`.
+pub check Caller<A> { pub signed_in: SignedIn<Text> }
+
+pub Caller<A: Audience> is verbs.Caller<Text> {
+  checks = Role.all.filter(role => not A.roles.has(role)).map(role => role.name)
+
+  fn admit(take by: SignedIn<Text>, _given: (), edit _tx: verbs.NoDatabase) -> Caller<A> {
+    if not A.roles.has(role_of(by.id)) { fail Refusal.forbidden.error() }
+    Caller { signed_in: by }
+  }
+}

@@ -1,0 +1,28 @@
+// Reads what a caller sent. The server library's typed inputs don't fit SPEC.md, under which the
+// last of a repeated key counts, and any missing field comes before any invalid one.
+import json
+import server/http
+import ./refusal { Refusal }
+
+pub const max_body = 4096
+
+// A JSON object that has all of its route's fields.
+pub type Fields { doc: json.Doc }
+
+pub fn Fields.read(body: http.Body, required: [Str]) -> Fields {
+  options = json.Options { allow_duplicates: true, from_request: true, max_depth: max_body }
+  doc = json.parse_with(body.bytes, options) catch _ { fail Refusal.bad_json.error() }
+  if doc.root().value() is not :object(_) { fail Refusal.bad_json.error() }
+  if required.any(name => doc.root().get(name) is none) { fail Refusal.missing_field.error() }
+  Fields { doc }
+}
+
+pub fn Fields.text(self, name: Str) -> Str { valid(@doc.at(name).as_text()) }
+
+pub fn Fields.int(self, name: Str) -> Int {
+  :number(written) = @doc.at(name).value() else fail Refusal.invalid_field.error()
+  valid(written.to_int())
+}
+
+// Refuses the call if a value didn't have the right type, form or range.
+pub fn valid<T>(take value: T?) -> T { value else fail Refusal.invalid_field.error() }

@@ -1,0 +1,63 @@
+// The Retrofit Rebate Reservation Office, which SPEC.md describes. NOTES.md lists the rules that
+// must always hold, and README.md says what makes sure of each.
+import cores
+import error
+import settings
+import system
+import server/auth
+import server/config
+import server/http { Response }
+import server/saved_state
+import ./input
+import ./refusal { Refusal }
+import ./routes
+import ./state { database }
+
+const host = "127.0.0.1"
+
+// Refuses in the order of SPEC.md's table of failures, up to where `callers.Caller` takes over.
+data SpecOrder {}
+
+SpecOrder is http.Order<Text> {
+  fn answer(self, edit arrived: http.Arrived<Text>, steps: http.OrderSteps<Text>) -> Response {
+    arrived.require_caller()
+
+    at_path = arrived.routes_at(arrived.request().path)
+    if at_path.is_empty() { fail Refusal.not_found.error() }
+    route = at_path.first_where(route => route.method == arrived.request().method) else {
+      allowed = at_path.map(route => "{route.method}").join(", ")
+      return Refusal.method_not_allowed.response().header("allow", allowed)
+    }
+
+    // The 413 is raised again when the body is read, which is after the caller's role is checked.
+    arrived.read_body(steps, input.max_body) catch error.Error { status: 413, .. } {}
+    arrived.blank_unreadable()
+    arrived.run(steps, route)
+  }
+}
+
+fn main() {
+  system.private_file_modes()  // so that this machine's other users can't read what it saves
+  port = settings.port("PORT") else 8080
+  tokens = config.tokens_from_env("TOKENS")
+  http_config = http.Config { max_body: input.max_body }
+
+  // Check the settings first, since opening the data may upgrade it, and that can't be undone.
+  http_config.validate(host)
+
+  // The API has no idempotency keys, so that header mustn't replay an earlier response.
+  with saved_state.Store = database.open(saved_state.Options { idempotency_key_ttl: 0s }) {
+    cores.each(config.core_count(port), _ => {
+      http.serve(
+        host,
+        port,
+        http_config,
+        request => auth.by_token(request.bearer(), tokens),
+        refusal.respond,
+        routes.add_routes,
+        store: database.upkeep(),
+        order: SpecOrder {},
+      )
+    })
+  }
+}
