@@ -5,3 +5,12 @@ pub type Ref = Text
 
 // In cents, as all money is.
 pub type DepositAmount = Int where 1 <= it <= 1_000_000_000
+
+// In square metres.
+pub type Area = Int where 1 <= it <= 10_000
+
+// Thermal resistance, in hundredths of m²·K/W.
+pub type Resistance = Int where 0 <= it <= 2000
+
+// A job's figures, as a contractor submits them or as an inspector measures them.
+pub data Measurements { area: Area, r_before: Resistance, r_after: Resistance }
