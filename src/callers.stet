@@ -28,6 +28,9 @@ test role_of {
 // The roles that may use a route.
 pub trait Audience { const roles: List<Role> }
 
+pub type Everyone {}
+pub Everyone is Audience { roles = [:office, :inspector, :contractor] }
+
 pub type Office {}
 pub Office is Audience { roles = [:office] }
 

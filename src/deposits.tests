@@ -13,6 +13,7 @@ test "a ref counts once, even after a restart, and can't be used for another amo
     expect again.status() == 200 and again.body == first.body
     expect refusal_in(deposit("d1", 501)) == "409 ref_conflict"
     expect deposit("D1", 501).status() == 201
+    expect client("ann").get("/fund").int_at("deposited") == 1001
   })
 }
 
@@ -36,5 +37,12 @@ test "only the office deposits" {
     expect refusal_in(anonymous().post("/deposits", body)) == "401 unauthorized"
     expect refusal_in(client("ann").post("/deposits", body)) == "403 forbidden"
     expect refusal_in(client("inspector1").post("/deposits", body)) == "403 forbidden"
+  })
+}
+
+test "the fund starts empty, and every role can read it" {
+  with_server(() => {
+    empty = `{"deposited":0,"paid":0,"reserved":0,"available":0,"waiting_count":0}`
+    expect client(each("office", "ann", "inspector1")).get("/fund").body == empty
   })
 }

@@ -1,7 +1,6 @@
 // The Retrofit Rebate Reservation Office, which SPEC.md describes. NOTES.md lists the rules that
 // must always hold, and README.md says what makes sure of each.
 import cores
-import error
 import settings
 import system
 import server/auth
@@ -29,8 +28,12 @@ SpecOrder is http.Order<Text> {
       return Refusal.method_not_allowed.response().header("allow", allowed)
     }
 
-    // The 413 is raised again when the body is read, which is after the caller's role is checked.
-    arrived.read_body(steps, input.max_body) catch error.Error { status: 413, .. } {}
+    // A 403 comes before a 413, so a write is left to fail when its handler is given the body.
+    // Every role may use the reads.
+    arrived.read_body(steps, input.max_body) catch e {
+      if not (route.writes and e.status == 413) { fail e }
+    }
+
     arrived.blank_unreadable()
     arrived.run(steps, route)
   }

@@ -79,3 +79,10 @@ test "an idempotency key is ignored" {
     expect office.post("/deposits", `{"ref":"b","amount":7}`).status() == 201
   })
 }
+
+test "a body that isn't needed is ignored, unless it's over the limit" {
+  with_server(() => {
+    expect client("ann").call("GET", "/fund", "x".repeat(4096)).status() == 200
+    expect refusal_in(client("ann").call("GET", "/fund", "x".repeat(4097))) == "413 too_large"
+  })
+}
