@@ -34,6 +34,9 @@ pub Everyone is Audience { roles = [:office, :inspector, :contractor] }
 pub type Office {}
 pub Office is Audience { roles = [:office] }
 
+pub type Contractors {}
+pub Contractors is Audience { roles = [:contractor] }
+
 // A handler's first parameter, as in `Caller<Office>`.
 pub check Caller<A> { pub signed_in: SignedIn<Text> }
 

@@ -20,6 +20,28 @@ pub fn deposit(ref: Str, amount: Int) -> Reply {
   client("office").post("/deposits", json.object().put("ref", ref).put("amount", amount).finish())
 }
 
+pub fn submit(
+  name: Str,
+  dwelling: Str,
+  element: Str,
+  area: Int,
+  r_before: Int,
+  r_after: Int,
+) -> Reply {
+  body = json.object()
+    .put("dwelling", dwelling)
+    .put("element", element)
+    .put("area", area)
+    .put("r_before", r_before)
+    .put("r_after", r_after)
+  client(name).post("/claims", body.finish())
+}
+
+// Claims a roof whose quote is 1,100 for each square metre.
+pub fn submit_roof(name: Str, dwelling: Str, area: Int) -> Reply {
+  submit(name, dwelling, "roof", area, 100, 600)
+}
+
 // Returns a reply's status and error, as in "404 not_found".
 pub fn refusal_in(reply: Reply) -> Text {
   word = reply.text_at("error")

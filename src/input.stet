@@ -3,6 +3,7 @@
 import json
 import server/http
 import ./refusal { Refusal }
+import ./values { Area, Measurements, Resistance }
 
 pub const max_body = 4096
 
@@ -22,6 +23,20 @@ pub fn Fields.text(self, name: Str) -> Str { valid(@doc.at(name).as_text()) }
 pub fn Fields.int(self, name: Str) -> Int {
   :number(written) = @doc.at(name).value() else fail Refusal.invalid_field.error()
   valid(written.to_int())
+}
+
+pub fn Fields.measurements(self) -> Measurements {
+  Measurements {
+    area: valid(Area.of(@int("area"))),
+    r_before: valid(Resistance.of(@int("r_before"))),
+    r_after: valid(Resistance.of(@int("r_after"))),
+  }
+}
+
+// Reads the id in a path, which is in decimal without leading zeros.
+pub fn claim_id(sent: Str) -> Int {
+  if sent.starts_with("0") { fail Refusal.not_found.error() }
+  sent.bytes.parse_digits(10) else fail Refusal.not_found.error()
 }
 
 // Refuses the call if a value didn't have the right type, form or range.

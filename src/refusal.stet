@@ -13,6 +13,9 @@ pub table Refusal    | status: u16 {
   bad_json           | 400
   missing_field      | 400
   invalid_field      | 400
+  not_eligible       | 422
+  duplicate_claim    | 409
+  dwelling_cap       | 409
   ref_conflict       | 409
   limit_reached      | 409
 }

@@ -1,18 +1,21 @@
 // The routes. Each handler reads what was sent, makes one read or one change, and replies.
-import json { Json }
 import server/http { Request, Response }
 import server/verbs { Verbs }
-import ./callers { Caller, Everyone, Office }
+import ./callers { Caller, Contractors, Everyone, Office }
 import ./input { Fields, valid }
+import ./rebate { Element }
+import ./refusal { Refusal }
+import ./replies { ClaimReply, DepositReply, DwellingReply, FundReply }
 import ./state { database }
-import ./values { DepositAmount, Ref }
+import ./values { DepositAmount, DwellingRef, Ref }
 
 pub fn add_routes(edit router: http.Router<Text>) {
   router.write("POST /deposits", deposit)
   router.read("GET /fund", show_fund)
+  router.write("POST /claims", submit_claim)
+  router.read("GET /claims/:id", show_claim)
+  router.read("GET /dwellings/:dwelling", show_dwelling)
 }
-
-data DepositReply is Json { ref: Text, amount: Int }
 
 fn deposit(caller: Caller<Office>, request: Request, body: http.Body) -> Response {
   fields = Fields.read(body, ["ref", "amount"])
@@ -20,25 +23,39 @@ fn deposit(caller: Caller<Office>, request: Request, body: http.Body) -> Respons
   amount = valid(DepositAmount.of(fields.int("amount")))
 
   database.write(request, caller.signed_in, (state, _) => {
-    deposited = state.deposit(ref, amount) catch refusal { fail refusal.error() }
+    deposited = state.deposit(ref, amount)
     http.json_of(if deposited is :added { 201 } else { 200 }, DepositReply { ref, amount })
   })
 }
 
-data FundReply is Json {
-  deposited: Int,
-  paid: Int,
-  reserved: Int,
-  available: Int,
-  waiting_count: Int,
+fn show_fund(_: Caller<Everyone>, request: Request) -> FundReply {
+  database.read(request, state => replies.of_fund(state))
 }
 
-fn show_fund(_: Caller<Everyone>, request: Request) -> FundReply {
-  database.read(request, state => FundReply {
-    deposited: state.fund.deposited,
-    paid: state.fund.paid,
-    reserved: state.fund.reserved,
-    available: state.fund.available(),
-    waiting_count: 0,
+fn submit_claim(caller: Caller<Contractors>, request: Request, body: http.Body) -> Response {
+  fields = Fields.read(body, ["dwelling", "element", "area", "r_before", "r_after"])
+  dwelling = valid(DwellingRef.of(fields.text("dwelling")))
+  element = valid(Element.from_name(fields.text("element")))
+  work = fields.measurements()
+
+  database.write(request, caller.signed_in, (state, tx) => {
+    id = state.submit(tx.user_id, dwelling, element, work)
+    http.json_of(201, replies.of_claim(state, tx.user_id, id))
   })
+}
+
+fn show_claim(caller: Caller<Everyone>, request: Request, id: Str) -> ClaimReply {
+  claim_id = input.claim_id(id)
+  database.read(request, state => replies.of_claim(state, caller.signed_in.id, claim_id))
+}
+
+fn show_dwelling(
+  _: Caller<Everyone>,
+  request: Request,
+  dwelling: http.Later<Text>,
+) -> DwellingReply {
+  // A segment that can't be decoded is an invalid reference, and not a missing path.
+  sent = dwelling.read() catch _ { fail Refusal.invalid_field.error() }
+  ref = valid(DwellingRef.of(sent))
+  database.read(request, state => replies.of_dwelling(state, ref))
 }

@@ -2,39 +2,106 @@
 // follow. Each change is synced to disk before its response is sent.
 import server/saved_state { Tx }
 import server/store
+import ./claims { Claim, ClaimIndexes, Status, Terms, may_see }
+import ./rebate { Element }
 import ./refusal { Refusal }
-import ./totals { Fund }
-import ./values { DepositAmount, Ref }
+import ./totals { Dwelling, Fund }
+import ./values { DepositAmount, DwellingRef, Measurements, Ref }
 
 const max_deposits = 10_000
+const max_claims = 100_000
+const max_claims_per_contractor = 20_000
+const max_open_claims_per_contractor = 200
 
 pub type State {
   pub readonly fund: Fund = Fund.new(),
-  deposits: store.Table<Text, DepositAmount> = store.Table(),  // by ref
+  deposits: store.Table<Text, DepositAmount> = store.Table(),                     // by ref
+  claims: store.Table<Int, Claim, store.InMemory, ClaimIndexes> = store.Table(),  // by id
+  dwellings: store.Table<Text, Dwelling> = store.Table(),                         // by reference
 }
 
 pub State is store.Tables
 
 pub const database = saved_state.Database<State>.new()
 
+// ## Reads
+
+// R11. This is the only way for another module to get a claim.
+pub fn State.claim_for(self, viewer: Str, id: Int) -> Claim {
+  claim succeeds == (@claims.row(id) is some(row) and may_see(viewer, row.terms.contractor))
+  claim if succeeds { @claims.row(id) == some(result) }
+
+  if @claims.get(id) is some(row) and may_see(viewer, row.terms.contractor) { return row }
+  fail Refusal.not_found.error()
+}
+
+pub fn State.dwelling(self, ref: Str) -> Dwelling { @dwellings.get(ref) else Dwelling.new() }
+
+pub fn State.waiting_count(self) -> Int { @claims.count_by(it => it.status, Status.waiting.name) }
+
+pub fn State.waiting_ahead_of(self, id: Int) -> Int {
+  @claims.all_with_key(it => it.status, Status.waiting.name).before(id).count()
+}
+
+fn State.is_at_claim_limit(self, contractor: Str) -> Bool {
+  open = [Status.waiting, :reserved].sum(status => {
+    @claims.count_by(it => it.contractor_and_status, (contractor, status.name))
+  })
+
+  @claims.size() >= max_claims
+    or @claims.count_by(it => it.contractor, contractor) >= max_claims_per_contractor
+    or open >= max_open_claims_per_contractor
+}
+
+// ## Changes
+
 pub type Deposited = added | repeated
 
 // R10.
 pub fn State.deposit(edit self, ref: Ref, amount: DepositAmount) -> Deposited {
   if @deposits.get(ref) is some(known) {
-    if known != amount { fail Refusal.ref_conflict }
+    if known != amount { fail Refusal.ref_conflict.error() }
     return :repeated
   }
 
-  if @deposits.size() >= max_deposits { fail Refusal.limit_reached }
+  if @deposits.size() >= max_deposits { fail Refusal.limit_reached.error() }
   @deposits.insert(ref, amount)
   @fund.deposit(amount)
   :added
 }
 
+// R4 and R5. Returns the new claim's id.
+pub fn State.submit(
+  edit self,
+  contractor: Str,
+  dwelling: DwellingRef,
+  element: Element,
+  work: Measurements,
+) -> Int {
+  var totals = @dwelling(dwelling)
+  quote = rebate.quote(element, work)
+  is_duplicate = @claims.count_by(it => it.dwelling_and_element, (dwelling, element.name)) > 0
+  amount = match rebate.award(quote, totals.paid, totals.held) {
+    :not_eligible => fail Refusal.not_eligible.error()
+    _ if is_duplicate => fail Refusal.duplicate_claim.error()
+    :dwelling_cap => fail Refusal.dwelling_cap.error()
+    :granted(granted) => granted
+  }
+
+  if @is_at_claim_limit(contractor) { fail Refusal.limit_reached.error() }
+
+  id = @claims.size() + 1  // No claim is ever deleted.
+  @claims.insert(id, Claim { terms: Terms { contractor, dwelling, element, work, quote, amount } })
+  totals.hold(amount)
+  @dwellings.put(dwelling, totals)
+  id
+}
+
+// ## Rules
+
 pub State is saved_state.Stored {
   fn rules(before: State, after: State, edit tx: Tx) {
-    State { fund, deposits } = after
+    State { fund, deposits, claims, dwellings } = after
 
     deposits_are_final = deposits.all_old_rows(before.deposits, _ => false)
     kept_deposits_are_final = tx.keeps_rule("a deposit never changes", deposits_are_final)
@@ -44,5 +111,17 @@ pub State is saved_state.Stored {
       == i128(fund.deposited - before.fund.deposited)
     kept_deposits_add_up = tx.keeps_rule("`deposited` is the sum of the deposits", deposits_add_up)
     proved require kept_deposits_add_up
+
+    held_adds_up = claims.totals_match(
+      before.claims,
+      key: row => row.terms.dwelling,
+      amount: row => row.held(),
+      totals: dwellings,
+      totals_before: before.dwellings,
+      total: dwelling => dwelling.held,
+    )
+    kept_held_adds_up =
+      tx.keeps_rule("a dwelling holds the amounts of its open claims", held_adds_up)
+    proved require kept_held_adds_up
   }
 }

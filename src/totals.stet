@@ -1,5 +1,7 @@
-// The running totals of the fund. Only this module can change them, so its claims hold everywhere.
+// The running totals of the fund and of a dwelling. Only this module can change them, so its claims
+// hold everywhere.
 import server/store
+import ./rebate { Amount, cap }
 import ./values { DepositAmount }
 
 // R2.
@@ -18,3 +20,20 @@ pub fn Fund.new() -> Fund { Fund {} }
 pub fn Fund.available(self) -> Size { @deposited - @paid - @reserved }
 
 pub fn Fund.deposit(edit self, amount: DepositAmount) { @deposited += amount }
+
+// R3.
+pub type Dwelling { pub readonly paid: Size = 0, pub readonly held: Size = 0 }
+  // No dwelling is ever paid or promised more than its lifetime cap.
+  claim @paid + @held <= 500_000
+
+pub Dwelling is store.Row
+
+pub fn Dwelling.new() -> Dwelling { Dwelling {} }
+
+pub fn Dwelling.room(self) -> Size { cap - @paid - @held }
+
+pub fn Dwelling.hold(edit self, amount: Amount) {
+  proved require amount <= @room()
+
+  @held += amount
+}

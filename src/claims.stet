@@ -1,0 +1,52 @@
+// A claim for a rebate, as it's stored, and the ways to find one.
+import server/store
+import ./callers { role_of }
+import ./rebate { Amount, Element }
+import ./values { DwellingRef, Measurements }
+
+pub type Status = waiting | reserved | paid | failed | cancelled
+
+// The part of a claim that's fixed once it's accepted.
+pub data Terms {
+  contractor: Text,
+  dwelling: DwellingRef,
+  element: Element,
+  work: Measurements,
+  quote: Size,
+  amount: Amount,
+}
+
+pub data Claim { terms: Terms, status: Status = :waiting }
+
+pub fn Claim.is_open(self) -> Bool { @status is :waiting | :reserved }
+
+// What this claim adds to its dwelling's `held`.
+pub fn Claim.held(self) -> Int {
+  if @is_open() { @terms.amount } else { 0 }
+}
+
+// R11.
+pub fn may_see(viewer: Str, contractor: Str) -> Bool {
+  claim result == (viewer == contractor or viewer == "office" or viewer.starts_with("inspector"))
+
+  role_of(viewer) is not :contractor or viewer == contractor
+}
+
+pub data ClaimIndexes {
+  status: store.Index<Text>,
+  contractor: store.Index<Text>,
+  contractor_and_status: store.Index<(Text, Text)>,
+  // The open or paid claim for an element of a dwelling. The store refuses a second one.
+  dwelling_and_element: store.Index<(Text, Text)>,
+}
+
+pub ClaimIndexes is store.Indexes<Int, Claim> {
+  fn add_keys(edit self, _id: Int, row: Claim) {
+    @status.add(row.status.name)
+    @contractor.add(row.terms.contractor)
+    @contractor_and_status.add((row.terms.contractor, row.status.name))
+    if row.status is :waiting | :reserved | :paid {
+      @dwelling_and_element.add_unique((row.terms.dwelling, row.terms.element.name))
+    }
+  }
+}

@@ -1,0 +1,72 @@
+// The JSON that the routes reply with.
+import json { Json }
+import ./claims { Claim, Status }
+import ./rebate { Element }
+import ./state { State }
+
+pub data DepositReply is Json { ref: Text, amount: Int }
+
+pub data FundReply is Json {
+  deposited: Int,
+  paid: Int,
+  reserved: Int,
+  available: Int,
+  waiting_count: Int,
+}
+
+pub fn of_fund(state: State) -> FundReply {
+  FundReply {
+    deposited: state.fund.deposited,
+    paid: state.fund.paid,
+    reserved: state.fund.reserved,
+    available: state.fund.available(),
+    waiting_count: state.waiting_count(),
+  }
+}
+
+pub data DwellingReply is Json { dwelling: Text, cap: Int, paid: Int, held: Int, room: Int }
+
+pub fn of_dwelling(state: State, dwelling: Str) -> DwellingReply {
+  totals = state.dwelling(dwelling)
+  DwellingReply {
+    dwelling,
+    cap: rebate.cap,
+    paid: totals.paid,
+    held: totals.held,
+    room: totals.room(),
+  }
+}
+
+pub data ClaimReply {
+  id: Int,
+  contractor: Text,
+  dwelling: Text,
+  element: Element,
+  area: Int,
+  r_before: Int,
+  r_after: Int,
+  quote: Int,
+  amount: Int,
+  status: Status,
+  position: Int?,
+}
+
+pub ClaimReply is Json { writes_null = true }
+
+// Fails unless the viewer may see a claim with this id.
+pub fn of_claim(state: State, viewer: Str, id: Int) -> ClaimReply {
+  row = state.claim_for(viewer, id)
+  ClaimReply {
+    id,
+    contractor: row.terms.contractor,
+    dwelling: row.terms.dwelling,
+    element: row.terms.element,
+    area: row.terms.work.area,
+    r_before: row.terms.work.r_before,
+    r_after: row.terms.work.r_after,
+    quote: row.terms.quote,
+    amount: row.terms.amount,
+    status: row.status,
+    position: if row.status is :waiting { state.waiting_ahead_of(id) + 1 } else { none },
+  }
+}
