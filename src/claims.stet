@@ -20,6 +20,11 @@ pub data Claim { terms: Terms, status: Status = :waiting }
 
 pub fn Claim.is_open(self) -> Bool { @status is :waiting | :reserved }
 
+// What this claim adds to the fund's `reserved`.
+pub fn Claim.reserved(self) -> Int {
+  if @status is :reserved { @terms.amount } else { 0 }
+}
+
 // What this claim adds to its dwelling's `held`.
 pub fn Claim.held(self) -> Int {
   if @is_open() { @terms.amount } else { 0 }

@@ -42,6 +42,15 @@ pub fn submit_roof(name: Str, dwelling: Str, area: Int) -> Reply {
   submit(name, dwelling, "roof", area, 100, 600)
 }
 
+// Returns a claim's status, and its position if it has one, as in "waiting 2".
+pub fn status_of(id: Int) -> Text {
+  reply = client("office").get("/claims/{id}")
+  status = reply.text_at("status")
+  if reply.json_at("position") == "null" { status } else { "{status} {reply.int_at("position")}" }
+}
+
+pub fn fund(total: Str) -> Int { client("office").get("/fund").int_at(total) }
+
 // Returns a reply's status and error, as in "404 not_found".
 pub fn refusal_in(reply: Reply) -> Text {
   word = reply.text_at("error")

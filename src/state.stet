@@ -13,6 +13,10 @@ const max_claims = 100_000
 const max_claims_per_contractor = 20_000
 const max_open_claims_per_contractor = 200
 
+// How many waiting claims are read at a time, so that a change doesn't read the whole of a long
+// list.
+const promotion_batch = 32
+
 pub type State {
   pub readonly fund: Fund = Fund.new(),
   deposits: store.Table<Text, DepositAmount> = store.Table(),                     // by ref
@@ -43,6 +47,10 @@ pub fn State.waiting_ahead_of(self, id: Int) -> Int {
   @claims.all_with_key(it => it.status, Status.waiting.name).before(id).count()
 }
 
+fn State.first_waiting(self, most: Int) -> List<(Int, Claim)> {
+  @claims.all_with_key(it => it.status, Status.waiting.name).limit(most).to_list()
+}
+
 fn State.is_at_claim_limit(self, contractor: Str) -> Bool {
   open = [Status.waiting, :reserved].sum(status => {
     @claims.count_by(it => it.contractor_and_status, (contractor, status.name))
@@ -67,6 +75,7 @@ pub fn State.deposit(edit self, ref: Ref, amount: DepositAmount) -> Deposited {
   if @deposits.size() >= max_deposits { fail Refusal.limit_reached.error() }
   @deposits.insert(ref, amount)
   @fund.deposit(amount)
+  @promote()
   :added
 }
 
@@ -94,7 +103,30 @@ pub fn State.submit(
   @claims.insert(id, Claim { terms: Terms { contractor, dwelling, element, work, quote, amount } })
   totals.hold(amount)
   @dwellings.put(dwelling, totals)
+  @promote()
   id
+}
+
+// R6.
+fn State.promote(edit self) {
+  loop {
+    batch = @first_waiting(promotion_batch)
+    amounts = batch.map(((_, row)) => row.terms.amount)
+    promoted = rebate.promotion(@fund.available(), amounts)
+    for at in 0..promoted.count {
+      invariant @fund.available() == amounts[at..promoted.count].sum() + promoted.left
+
+      (id, row) = batch[at]
+      if @claims.get(id) != some(row) or row.status is not :waiting {
+        panic("the index lists each waiting claim once")
+      }
+
+      @claims.put(id, Claim { ..row, status: :reserved })
+      @fund.reserve(row.terms.amount)
+    }
+
+    if promoted.count < promotion_batch { return }
+  }
 }
 
 // ## Rules
@@ -112,6 +144,12 @@ pub State is saved_state.Stored {
     kept_deposits_add_up = tx.keeps_rule("`deposited` is the sum of the deposits", deposits_add_up)
     proved require kept_deposits_add_up
 
+    reserved_adds_up = claims.total_change(before.claims, row => row.reserved())
+      == i128(fund.reserved - before.fund.reserved)
+    kept_reserved_adds_up =
+      tx.keeps_rule("`reserved` is the sum of the reserved claims", reserved_adds_up)
+    proved require kept_reserved_adds_up
+
     held_adds_up = claims.totals_match(
       before.claims,
       key: row => row.terms.dwelling,
@@ -123,5 +161,15 @@ pub State is saved_state.Stored {
     kept_held_adds_up =
       tx.keeps_rule("a dwelling holds the amounts of its open claims", held_adds_up)
     proved require kept_held_adds_up
+
+    head = after.first_waiting(1)
+    in_turn = claims.all_changes(before.claims, (id, _, row) => {
+      row?.status != :reserved or head.all(((head_id, _)) => id < head_id)
+    })
+
+    tx.guard_rule("nobody jumps the waiting list", in_turn)
+
+    head_needs_more = head.all(((_, row)) => row.terms.amount > fund.available())
+    tx.guard_rule("the first waiting claim needs more than is available", head_needs_more)
   }
 }

@@ -21,6 +21,12 @@ pub fn Fund.available(self) -> Size { @deposited - @paid - @reserved }
 
 pub fn Fund.deposit(edit self, amount: DepositAmount) { @deposited += amount }
 
+pub fn Fund.reserve(edit self, amount: Amount) {
+  proved require amount <= @available()
+
+  @reserved += amount
+}
+
 // R3.
 pub type Dwelling { pub readonly paid: Size = 0, pub readonly held: Size = 0 }
   // No dwelling is ever paid or promised more than its lifetime cap.
