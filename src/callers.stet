@@ -37,6 +37,9 @@ pub Office is Audience { roles = [:office] }
 pub type Contractors {}
 pub Contractors is Audience { roles = [:contractor] }
 
+pub type ContractorsAndOffice {}
+pub ContractorsAndOffice is Audience { roles = [:office, :contractor] }
+
 // A handler's first parameter, as in `Caller<Office>`.
 pub check Caller<A> { pub signed_in: SignedIn<Text> }
 

@@ -30,6 +30,15 @@ pub fn Claim.held(self) -> Int {
   if @is_open() { @terms.amount } else { 0 }
 }
 
+// R9, and the order of the statuses.
+pub fn Claim.may_become(self, next: Claim) -> Bool {
+  next.terms == @terms and match @status {
+    :waiting => next.status is :reserved | :cancelled
+    :reserved => next.status is :paid | :failed | :cancelled
+    :paid | :failed | :cancelled => false
+  }
+}
+
 // R11.
 pub fn may_see(viewer: Str, contractor: Str) -> Bool {
   claim result == (viewer == contractor or viewer == "office" or viewer.starts_with("inspector"))

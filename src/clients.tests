@@ -42,6 +42,8 @@ pub fn submit_roof(name: Str, dwelling: Str, area: Int) -> Reply {
   submit(name, dwelling, "roof", area, 100, 600)
 }
 
+pub fn cancel(name: Str, id: Int) -> Reply { client(name).post("/claims/{id}/cancel", "") }
+
 // Returns a claim's status, and its position if it has one, as in "waiting 2".
 pub fn status_of(id: Int) -> Text {
   reply = client("office").get("/claims/{id}")

@@ -16,6 +16,7 @@ pub table Refusal    | status: u16 {
   not_eligible       | 422
   duplicate_claim    | 409
   dwelling_cap       | 409
+  wrong_state        | 409
   ref_conflict       | 409
   limit_reached      | 409
 }

@@ -1,7 +1,7 @@
 // The routes. Each handler reads what was sent, makes one read or one change, and replies.
 import server/http { Request, Response }
 import server/verbs { Verbs }
-import ./callers { Caller, Contractors, Everyone, Office }
+import ./callers { Caller, Contractors, ContractorsAndOffice, Everyone, Office }
 import ./input { Fields, valid }
 import ./rebate { Element }
 import ./refusal { Refusal }
@@ -14,6 +14,7 @@ pub fn add_routes(edit router: http.Router<Text>) {
   router.read("GET /fund", show_fund)
   router.write("POST /claims", submit_claim)
   router.read("GET /claims/:id", show_claim)
+  router.write("POST /claims/:id/cancel", cancel_claim)
   router.read("GET /dwellings/:dwelling", show_dwelling)
 }
 
@@ -47,6 +48,20 @@ fn submit_claim(caller: Caller<Contractors>, request: Request, body: http.Body) 
 fn show_claim(caller: Caller<Everyone>, request: Request, id: Str) -> ClaimReply {
   claim_id = input.claim_id(id)
   database.read(request, state => replies.of_claim(state, caller.signed_in.id, claim_id))
+}
+
+// The body is taken only so that one over the limit is refused.
+fn cancel_claim(
+  caller: Caller<ContractorsAndOffice>,
+  request: Request,
+  _body: http.Body,
+  id: http.Later<Text>,
+) -> Response {
+  claim_id = input.claim_id(id.read())
+  database.write(request, caller.signed_in, (state, tx) => {
+    state.cancel(tx.user_id, claim_id)
+    http.json_of(200, replies.of_claim(state, tx.user_id, claim_id))
+  })
 }
 
 fn show_dwelling(

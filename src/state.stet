@@ -107,6 +107,19 @@ pub fn State.submit(
   id
 }
 
+// R8.
+pub fn State.cancel(edit self, caller: Str, id: Int) {
+  row = @claim_for(caller, id)
+  if not row.is_open() { fail Refusal.wrong_state.error() }
+
+  @claims.put(id, Claim { ..row, status: :cancelled })
+  if row.status is :reserved { @fund.release(row.terms.amount) }
+  var totals = @dwelling(row.terms.dwelling)
+  totals.release(row.terms.amount)
+  @dwellings.put(row.terms.dwelling, totals)
+  @promote()
+}
+
 // R6.
 fn State.promote(edit self) {
   loop {
@@ -161,6 +174,15 @@ pub State is saved_state.Stored {
     kept_held_adds_up =
       tx.keeps_rule("a dwelling holds the amounts of its open claims", held_adds_up)
     proved require kept_held_adds_up
+
+    steps_allowed = claims.all_changes(before.claims, (_, old_row, new_row) => {
+      was = old_row else return true
+      new_row is some(row) and (row == was or was.may_become(row))
+    })
+
+    kept_steps_allowed =
+      tx.keeps_rule("a claim only moves forward, and keeps its terms", steps_allowed)
+    proved require kept_steps_allowed
 
     head = after.first_waiting(1)
     in_turn = claims.all_changes(before.claims, (id, _, row) => {

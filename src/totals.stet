@@ -27,6 +27,9 @@ pub fn Fund.reserve(edit self, amount: Amount) {
   @reserved += amount
 }
 
+// Ends a reservation, and pays nothing.
+pub fn Fund.release(edit self, amount: Amount) { @reserved -= amount }
+
 // R3.
 pub type Dwelling { pub readonly paid: Size = 0, pub readonly held: Size = 0 }
   // No dwelling is ever paid or promised more than its lifetime cap.
@@ -43,3 +46,6 @@ pub fn Dwelling.hold(edit self, amount: Amount) {
 
   @held += amount
 }
+
+// Ends a hold, and pays nothing.
+pub fn Dwelling.release(edit self, amount: Amount) { @held -= amount }
