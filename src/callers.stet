@@ -34,6 +34,9 @@ pub Everyone is Audience { roles = [:office, :inspector, :contractor] }
 pub type Office {}
 pub Office is Audience { roles = [:office] }
 
+pub type Inspectors {}
+pub Inspectors is Audience { roles = [:inspector] }
+
 pub type Contractors {}
 pub Contractors is Audience { roles = [:contractor] }
 

@@ -16,7 +16,14 @@ pub data Terms {
   amount: Amount,
 }
 
-pub data Claim { terms: Terms, status: Status = :waiting }
+pub data Inspection { inspector: Text, measured: Measurements }
+
+pub data Claim {
+  terms: Terms,
+  status: Status = :waiting,
+  payout: Size = 0,
+  inspection: Inspection? = none,
+} where (payout > 0) == (status is :paid), (inspection is not none) == (status is :paid | :failed)
 
 pub fn Claim.is_open(self) -> Bool { @status is :waiting | :reserved }
 
@@ -28,6 +35,13 @@ pub fn Claim.reserved(self) -> Int {
 // What this claim adds to its dwelling's `held`.
 pub fn Claim.held(self) -> Int {
   if @is_open() { @terms.amount } else { 0 }
+}
+
+// R7, stated of a stored claim.
+pub fn Claim.is_paid_what_it_earned(self) -> Bool {
+  inspection = @inspection else return @payout == 0 and @status is :waiting | :reserved | :cancelled
+  earned = rebate.quote(@terms.element, inspection.measured)
+  @payout == min(@terms.amount, earned) and @status == if earned > 0 { :paid } else { :failed }
 }
 
 // R9, and the order of the statuses.

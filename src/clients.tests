@@ -44,6 +44,11 @@ pub fn submit_roof(name: Str, dwelling: Str, area: Int) -> Reply {
 
 pub fn cancel(name: Str, id: Int) -> Reply { client(name).post("/claims/{id}/cancel", "") }
 
+pub fn inspect(name: Str, id: Int, area: Int, r_before: Int, r_after: Int) -> Reply {
+  body = json.object().put("area", area).put("r_before", r_before).put("r_after", r_after)
+  client(name).post("/claims/{id}/inspection", body.finish())
+}
+
 // Returns a claim's status, and its position if it has one, as in "waiting 2".
 pub fn status_of(id: Int) -> Text {
   reply = client("office").get("/claims/{id}")

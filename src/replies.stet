@@ -37,6 +37,8 @@ pub fn of_dwelling(state: State, dwelling: Str) -> DwellingReply {
   }
 }
 
+pub data InspectionReply { inspector: Text, area: Int, r_before: Int, r_after: Int }
+
 pub data ClaimReply {
   id: Int,
   contractor: Text,
@@ -49,6 +51,8 @@ pub data ClaimReply {
   amount: Int,
   status: Status,
   position: Int?,
+  payout: Int,
+  inspection: InspectionReply?,
 }
 
 pub ClaimReply is Json { writes_null = true }
@@ -68,5 +72,12 @@ pub fn of_claim(state: State, viewer: Str, id: Int) -> ClaimReply {
     amount: row.terms.amount,
     status: row.status,
     position: if row.status is :waiting { state.waiting_ahead_of(id) + 1 } else { none },
+    payout: row.payout,
+    inspection: row.inspection.map(found => InspectionReply {
+      inspector: found.inspector,
+      area: found.measured.area,
+      r_before: found.measured.r_before,
+      r_after: found.measured.r_after,
+    }),
   }
 }

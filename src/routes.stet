@@ -1,7 +1,7 @@
 // The routes. Each handler reads what was sent, makes one read or one change, and replies.
 import server/http { Request, Response }
 import server/verbs { Verbs }
-import ./callers { Caller, Contractors, ContractorsAndOffice, Everyone, Office }
+import ./callers { Caller, Contractors, ContractorsAndOffice, Everyone, Inspectors, Office }
 import ./input { Fields, valid }
 import ./rebate { Element }
 import ./refusal { Refusal }
@@ -15,6 +15,7 @@ pub fn add_routes(edit router: http.Router<Text>) {
   router.write("POST /claims", submit_claim)
   router.read("GET /claims/:id", show_claim)
   router.write("POST /claims/:id/cancel", cancel_claim)
+  router.write("POST /claims/:id/inspection", inspect_claim)
   router.read("GET /dwellings/:dwelling", show_dwelling)
 }
 
@@ -60,6 +61,20 @@ fn cancel_claim(
   claim_id = input.claim_id(id.read())
   database.write(request, caller.signed_in, (state, tx) => {
     state.cancel(tx.user_id, claim_id)
+    http.json_of(200, replies.of_claim(state, tx.user_id, claim_id))
+  })
+}
+
+fn inspect_claim(
+  caller: Caller<Inspectors>,
+  request: Request,
+  body: http.Body,
+  id: http.Later<Text>,
+) -> Response {
+  measured = Fields.read(body, ["area", "r_before", "r_after"]).measurements()
+  claim_id = input.claim_id(id.read())
+  database.write(request, caller.signed_in, (state, tx) => {
+    state.inspect(tx.user_id, claim_id, measured)
     http.json_of(200, replies.of_claim(state, tx.user_id, claim_id))
   })
 }

@@ -2,7 +2,7 @@
 // follow. Each change is synced to disk before its response is sent.
 import server/saved_state { Tx }
 import server/store
-import ./claims { Claim, ClaimIndexes, Status, Terms, may_see }
+import ./claims { Claim, ClaimIndexes, Inspection, Status, Terms, may_see }
 import ./rebate { Element }
 import ./refusal { Refusal }
 import ./totals { Dwelling, Fund }
@@ -107,17 +107,36 @@ pub fn State.submit(
   id
 }
 
+// R7.
+pub fn State.inspect(edit self, inspector: Str, id: Int, measured: Measurements) {
+  row = @claim_for(inspector, id)
+  if row.status is not :reserved { fail Refusal.wrong_state.error() }
+
+  payout = rebate.settlement(row.terms.amount, row.terms.element, measured).payout
+  status: Status = if payout > 0 { :paid } else { :failed }
+  @claims.put(id, Claim { ..row, status, payout, inspection: Inspection { inspector, measured } })
+  @settle_totals(row, payout)
+  @promote()
+}
+
 // R8.
 pub fn State.cancel(edit self, caller: Str, id: Int) {
   row = @claim_for(caller, id)
   if not row.is_open() { fail Refusal.wrong_state.error() }
 
   @claims.put(id, Claim { ..row, status: :cancelled })
-  if row.status is :reserved { @fund.release(row.terms.amount) }
-  var totals = @dwelling(row.terms.dwelling)
-  totals.release(row.terms.amount)
-  @dwellings.put(row.terms.dwelling, totals)
+  @settle_totals(row, 0)
   @promote()
+}
+
+// Takes a claim that was open out of the totals, and puts its payout in.
+fn State.settle_totals(edit self, was: Claim, payout: Size) {
+  proved require payout <= was.terms.amount
+
+  if was.status is :reserved { @fund.settle(was.terms.amount, payout) }
+  var totals = @dwelling(was.terms.dwelling)
+  totals.settle(was.terms.amount, payout)
+  @dwellings.put(was.terms.dwelling, totals)
 }
 
 // R6.
@@ -163,6 +182,23 @@ pub State is saved_state.Stored {
       tx.keeps_rule("`reserved` is the sum of the reserved claims", reserved_adds_up)
     proved require kept_reserved_adds_up
 
+    paid_adds_up =
+      claims.total_change(before.claims, row => row.payout) == i128(fund.paid - before.fund.paid)
+    kept_paid_adds_up = tx.keeps_rule("`paid` is the sum of the payouts", paid_adds_up)
+    proved require kept_paid_adds_up
+
+    payouts_add_up = claims.totals_match(
+      before.claims,
+      key: row => row.terms.dwelling,
+      amount: row => row.payout,
+      totals: dwellings,
+      totals_before: before.dwellings,
+      total: dwelling => dwelling.paid,
+    )
+    kept_payouts_add_up =
+      tx.keeps_rule("a dwelling's `paid` is the sum of its payouts", payouts_add_up)
+    proved require kept_payouts_add_up
+
     held_adds_up = claims.totals_match(
       before.claims,
       key: row => row.terms.dwelling,
@@ -183,6 +219,14 @@ pub State is saved_state.Stored {
     kept_steps_allowed =
       tx.keeps_rule("a claim only moves forward, and keeps its terms", steps_allowed)
     proved require kept_steps_allowed
+
+    paid_as_earned = claims.all_changes(before.claims, (_, _, new_row) => {
+      row = new_row else return true
+      row.is_paid_what_it_earned()
+    })
+
+    kept_paid_as_earned = tx.keeps_rule("a payout is what the measured work earns", paid_as_earned)
+    proved require kept_paid_as_earned
 
     head = after.first_waiting(1)
     in_turn = claims.all_changes(before.claims, (id, _, row) => {

@@ -27,8 +27,13 @@ pub fn Fund.reserve(edit self, amount: Amount) {
   @reserved += amount
 }
 
-// Ends a reservation, and pays nothing.
-pub fn Fund.release(edit self, amount: Amount) { @reserved -= amount }
+// Ends a reservation. What isn't paid out becomes available again.
+pub fn Fund.settle(edit self, amount: Amount, payout: Size) {
+  proved require payout <= amount
+
+  @reserved -= amount
+  @paid += payout
+}
 
 // R3.
 pub type Dwelling { pub readonly paid: Size = 0, pub readonly held: Size = 0 }
@@ -47,5 +52,10 @@ pub fn Dwelling.hold(edit self, amount: Amount) {
   @held += amount
 }
 
-// Ends a hold, and pays nothing.
-pub fn Dwelling.release(edit self, amount: Amount) { @held -= amount }
+// Ends a hold. What isn't paid out becomes room again.
+pub fn Dwelling.settle(edit self, amount: Amount, payout: Size) {
+  proved require payout <= amount
+
+  @held -= amount
+  @paid += payout
+}
