@@ -2,7 +2,7 @@
 import server/store
 import ./callers { role_of }
 import ./rebate { Amount, Element }
-import ./values { DwellingRef, Measurements }
+import ./values { AfterId, DwellingRef, Measurements, PageSize }
 
 pub type Status = waiting | reserved | paid | failed | cancelled
 
@@ -59,6 +59,9 @@ pub fn may_see(viewer: Str, contractor: Str) -> Bool {
 
   role_of(viewer) is not :contractor or viewer == contractor
 }
+
+// Which claims a caller wants listed.
+pub data Filter { status: Status? = none, after: AfterId = 0, limit: PageSize = 50 }
 
 pub data ClaimIndexes {
   status: store.Index<Text>,

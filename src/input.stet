@@ -1,9 +1,11 @@
 // Reads what a caller sent. The server library's typed inputs don't fit SPEC.md, under which the
 // last of a repeated key counts, and any missing field comes before any invalid one.
 import json
+import url
 import server/http
+import ./claims { Filter, Status }
 import ./refusal { Refusal }
-import ./values { Area, Measurements, Resistance }
+import ./values { AfterId, Area, Measurements, PageSize, Resistance }
 
 pub const max_body = 4096
 
@@ -38,6 +40,21 @@ pub fn claim_id(sent: Str) -> Int {
   if sent.starts_with("0") { fail Refusal.not_found.error() }
   sent.bytes.parse_digits(10) else fail Refusal.not_found.error()
 }
+
+// Reads the query of GET /claims.
+pub fn filter(request: http.Request) -> Filter {
+  (_, query) = request.target().cut('?')
+  var sent = Map<Text, Text>()
+  for param in url.parse_query(query else "") { sent[param.name] = param.value }
+
+  var wanted = Filter {}
+  if sent.get("status") is some(name) { wanted.status = valid(Status.from_name(name)) }
+  if sent.get("after") is some(digits) { wanted.after = valid(AfterId.of(number(digits))) }
+  if sent.get("limit") is some(digits) { wanted.limit = valid(PageSize.of(number(digits))) }
+  wanted
+}
+
+fn number(digits: Str) -> Int { valid(digits.bytes.parse_digits(10)) }
 
 // Refuses the call if a value didn't have the right type, form or range.
 pub fn valid<T>(take value: T?) -> T { value else fail Refusal.invalid_field.error() }

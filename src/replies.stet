@@ -1,6 +1,6 @@
 // The JSON that the routes reply with.
 import json { Json }
-import ./claims { Claim, Status }
+import ./claims { Filter, Status }
 import ./rebate { Element }
 import ./state { State }
 
@@ -79,5 +79,17 @@ pub fn of_claim(state: State, viewer: Str, id: Int) -> ClaimReply {
       r_before: found.measured.r_before,
       r_after: found.measured.r_after,
     }),
+  }
+}
+
+pub data PageReply { claims: List<ClaimReply>, next: Int? }
+pub PageReply is Json { writes_null = true }
+
+pub fn of_page(state: State, viewer: Str, filter: Filter) -> PageReply {
+  ids = state.ids_for(viewer, filter)
+  listed = ids.first_items(filter.limit)
+  PageReply {
+    claims: listed.map(id => of_claim(state, viewer, id)),
+    next: if ids.size > listed.size { listed.last() } else { none },
   }
 }

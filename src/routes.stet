@@ -5,7 +5,7 @@ import ./callers { Caller, Contractors, ContractorsAndOffice, Everyone, Inspecto
 import ./input { Fields, valid }
 import ./rebate { Element }
 import ./refusal { Refusal }
-import ./replies { ClaimReply, DepositReply, DwellingReply, FundReply }
+import ./replies { ClaimReply, DepositReply, DwellingReply, FundReply, PageReply }
 import ./state { database }
 import ./values { DepositAmount, DwellingRef, Ref }
 
@@ -13,6 +13,7 @@ pub fn add_routes(edit router: http.Router<Text>) {
   router.write("POST /deposits", deposit)
   router.read("GET /fund", show_fund)
   router.write("POST /claims", submit_claim)
+  router.read("GET /claims", list_claims)
   router.read("GET /claims/:id", show_claim)
   router.write("POST /claims/:id/cancel", cancel_claim)
   router.write("POST /claims/:id/inspection", inspect_claim)
@@ -44,6 +45,11 @@ fn submit_claim(caller: Caller<Contractors>, request: Request, body: http.Body) 
     id = state.submit(tx.user_id, dwelling, element, work)
     http.json_of(201, replies.of_claim(state, tx.user_id, id))
   })
+}
+
+fn list_claims(caller: Caller<Everyone>, request: Request) -> PageReply {
+  filter = input.filter(request)
+  database.read(request, state => replies.of_page(state, caller.signed_in.id, filter))
 }
 
 fn show_claim(caller: Caller<Everyone>, request: Request, id: Str) -> ClaimReply {

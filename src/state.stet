@@ -2,7 +2,8 @@
 // follow. Each change is synced to disk before its response is sent.
 import server/saved_state { Tx }
 import server/store
-import ./claims { Claim, ClaimIndexes, Inspection, Status, Terms, may_see }
+import ./callers { role_of }
+import ./claims { Claim, ClaimIndexes, Filter, Inspection, Status, Terms, may_see }
 import ./rebate { Element }
 import ./refusal { Refusal }
 import ./totals { Dwelling, Fund }
@@ -37,6 +38,22 @@ pub fn State.claim_for(self, viewer: Str, id: Int) -> Claim {
 
   if @claims.get(id) is some(row) and may_see(viewer, row.terms.contractor) { return row }
   fail Refusal.not_found.error()
+}
+
+// Returns the ids of the claims on a page of the viewer's list, and one more if there is one.
+pub fn State.ids_for(self, viewer: Str, filter: Filter) -> List<Int> {
+  (after, most) = (filter.after, filter.limit + 1)
+  match (role_of(viewer), filter.status) {
+    (:contractor, none) =>
+      @claims.all_with_key(it => it.contractor, viewer).after(after).limit(most).keys()
+    (:contractor, some(status)) => {
+      own = @claims.all_with_key(it => it.contractor_and_status, (viewer, status.name))
+      own.after(after).limit(most).keys()
+    }
+    (:office | :inspector, none) => @claims.all().after(after).limit(most).keys()
+    (:office | :inspector, some(status)) =>
+      @claims.all_with_key(it => it.status, status.name).after(after).limit(most).keys()
+  }
 }
 
 pub fn State.dwelling(self, ref: Str) -> Dwelling { @dwellings.get(ref) else Dwelling.new() }

@@ -17,3 +17,7 @@ pub type Resistance = Int where 0 <= it <= 2000
 
 // A job's figures, as a contractor submits them or as an inspector measures them.
 pub data Measurements { area: Area, r_before: Resistance, r_after: Resistance }
+
+// The query parameters of a list of claims.
+pub type AfterId = Int where 0 <= it <= 1_000_000_000
+pub type PageSize = Int where 1 <= it <= 200
