@@ -14,6 +14,13 @@ import ./state { database }
 
 const host = "127.0.0.1"
 
+const store_options = saved_state.Options {
+  // The API has no idempotency keys, so that header mustn't replay an earlier response.
+  idempotency_key_ttl: 0s,
+  // One change may reserve every claim, and the limit on claims bounds that.
+  max_change_bytes: system.no_limit,
+}
+
 // Refuses in the order of SPEC.md's table of failures, up to where `callers.Caller` takes over.
 data SpecOrder {}
 
@@ -48,8 +55,7 @@ fn main() {
   // Check the settings first, since opening the data may upgrade it, and that can't be undone.
   http_config.validate(host)
 
-  // The API has no idempotency keys, so that header mustn't replay an earlier response.
-  with saved_state.Store = database.open(saved_state.Options { idempotency_key_ttl: 0s }) {
+  with saved_state.Store = database.open(store_options) {
     cores.each(config.core_count(port), _ => {
       http.serve(
         host,

@@ -10,14 +10,18 @@ import ./state { database }
 import ./values { DepositAmount, DwellingRef, Ref }
 
 pub fn add_routes(edit router: http.Router<Text>) {
-  router.write("POST /deposits", deposit)
   router.read("GET /fund", show_fund)
-  router.write("POST /claims", submit_claim)
   router.read("GET /claims", list_claims)
   router.read("GET /claims/:id", show_claim)
-  router.write("POST /claims/:id/cancel", cancel_claim)
-  router.write("POST /claims/:id/inspection", inspect_claim)
   router.read("GET /dwellings/:dwelling", show_dwelling)
+  router.write("POST /claims", submit_claim)
+
+  // Each of these may reserve a waiting list of 100,000 claims, and R12 makes that one change.
+  router.with(http.Options { cpu: 25s }, group => {
+    group.write("POST /deposits", deposit)
+    group.write("POST /claims/:id/cancel", cancel_claim)
+    group.write("POST /claims/:id/inspection", inspect_claim)
+  })
 }
 
 fn deposit(caller: Caller<Office>, request: Request, body: http.Body) -> Response {

@@ -1,0 +1,132 @@
+#!/usr/bin/env python3
+"""Fills the built program to each of SPEC.md's limits, and kills it when it's full."""
+import json
+import os
+import socket
+import subprocess
+import time
+from concurrent.futures import ThreadPoolExecutor
+from contextlib import contextmanager
+
+PORT = int(os.environ["PORT"])
+CONTRACTORS = [f"contractor{n}" for n in range(501)]
+LIMIT_REACHED = (409, {"error": "limit_reached"})
+
+
+def token(name):
+    return f"{name}-0123456789abcdef"
+
+
+@contextmanager
+def server(folder):
+    """Runs the program on a data folder, and ends it with SIGKILL."""
+    tokens = ",".join(f"{name}:{token(name)}" for name in ["office", "inspector"] + CONTRACTORS)
+    env = dict(os.environ, DATA=folder, TOKENS=tokens)
+    with open("log", "ab") as log:
+        process = subprocess.Popen([os.environ["PROGRAM"]], env=env, stdout=subprocess.PIPE, stderr=log)
+    try:
+        assert b"ready" in process.stdout.readline(), open("log").read()[-2000:]
+        yield
+    finally:
+        process.kill()
+        process.wait()
+
+
+class Connection:
+    def __init__(self):
+        self.socket = socket.create_connection(("127.0.0.1", PORT), timeout=60)
+        self.replies = self.socket.makefile("rb")
+
+    def call(self, name, route, body=None):
+        sent = "" if body is None else json.dumps(body)
+        self.socket.sendall(
+            f"{route} HTTP/1.1\r\nhost: 127.0.0.1\r\nauthorization: Bearer {token(name)}\r\n"
+            f"content-length: {len(sent)}\r\n\r\n{sent}".encode()
+        )
+        status = int(self.replies.readline().split()[1])
+        headers = dict(line.lower().split(b":", 1) for line in iter(self.replies.readline, b"\r\n"))
+        return status, json.loads(self.replies.read(int(headers[b"content-length"])))
+
+
+def call(name, route, body=None):
+    started = time.monotonic()
+    reply = Connection().call(name, route, body)
+    print(f"{time.monotonic() - started:.3f} s: {reply[0]} {route}")
+    return reply
+
+
+def repeat(count, action, callers=50):
+    """Runs action(connection, n) for each n below count, from several callers at once."""
+
+    def share(first):
+        connection = Connection()
+        for n in range(first, count, callers):
+            action(connection, n)
+
+    with ThreadPoolExecutor(callers) as pool:
+        list(pool.map(share, range(callers)))
+
+
+def roof(n):
+    """A claim for 1,100 cents, on a dwelling with the longest reference."""
+    return {"dwelling": f"{n:032}", "element": "roof", "area": 1, "r_before": 100, "r_after": 600}
+
+
+def one_deposit_reserves_the_longest_waiting_list():
+    def submit(connection, n):
+        assert connection.call(CONTRACTORS[n % 500], "POST /claims", roof(n))[0] == 201
+
+    with server("claims"):
+        repeat(100_000, submit)
+        assert call(CONTRACTORS[500], "POST /claims", roof(100_000)) == LIMIT_REACHED
+        page = call("office", "GET /claims?status=waiting&after=99799&limit=200")[1]
+        assert [claim["position"] for claim in page["claims"]] == list(range(99_800, 100_000))
+        assert page["next"] == 99_999
+        assert call("office", "POST /deposits", {"ref": "all", "amount": 109_999_999})[0] == 201
+
+    with server("claims"):
+        fund = call("office", "GET /fund")[1]
+        assert (fund["reserved"], fund["available"], fund["waiting_count"]) == (109_998_900, 1099, 1)
+        measured = {"area": 1, "r_before": 101, "r_after": 600}
+        assert call("inspector", "POST /claims/1/inspection", measured)[1]["payout"] == 1097
+        assert call("office", "GET /claims/100000")[1]["status"] == "reserved"
+        assert call("office", "POST /claims/100000/cancel")[0] == 200
+        assert call(CONTRACTORS[500], "POST /claims", roof(100_000)) == LIMIT_REACHED
+
+
+def one_contractor_makes_20_000_claims():
+    def submit_and_cancel(connection, n):
+        status, claim = connection.call(CONTRACTORS[0], "POST /claims", roof(n))
+        assert status == 201
+        assert connection.call(CONTRACTORS[0], f"POST /claims/{claim['id']}/cancel")[0] == 200
+
+    with server("contractor"):
+        repeat(20_000, submit_and_cancel)
+        assert call(CONTRACTORS[0], "POST /claims", roof(0)) == LIMIT_REACHED
+        assert call(CONTRACTORS[1], "POST /claims", roof(0))[1]["id"] == 20_001
+
+
+def the_largest_fund_is_exact():
+    def deposit(n, amount=1_000_000_000):
+        return "office", "POST /deposits", {"ref": f"{n:040}", "amount": amount}
+
+    def add(connection, n):
+        assert connection.call(*deposit(n))[0] == 201
+
+    with server("deposits"):
+        repeat(10_000, add)
+        assert call(*deposit(10_000)) == LIMIT_REACHED
+        assert call(*deposit(0))[0] == 200
+        assert call(*deposit(0, 1)) == (409, {"error": "ref_conflict"})
+        assert call(CONTRACTORS[0], "POST /claims", roof(0))[0] == 201
+        fund = call("office", "GET /fund")[1]
+        assert (fund["deposited"], fund["available"]) == (10**13, 10**13 - 1100)
+
+        # A body far over the limit is refused in the same order as one just over it.
+        assert call(CONTRACTORS[0], "POST /deposits", "x" * 3_000_000)[0] == 403
+        assert call("office", "POST /deposits", "x" * 3_000_000)[0] == 413
+
+
+one_deposit_reserves_the_longest_waiting_list()
+one_contractor_makes_20_000_claims()
+the_largest_fund_is_exact()
