@@ -1,0 +1,230 @@
+// A slow, plain model of SPEC.md's rules, which calls none of the server's code. It keeps only the
+// deposits and the claims, and works out every total afresh.
+import json
+import ./clients { client }
+
+// Each type has few values, so that generated calls often meet.
+pub type Contractor = ann | bob
+pub type Canceller = ann | bob | office
+pub type Home = Int where 1 <= it <= 2
+pub type Id = Int where 1 <= it <= 5
+pub type RefNumber = Int where 1 <= it <= 4
+
+pub table Part | rate: Int | minimum: Int {
+  roof         | 220       | 600
+  wall         | 480       | 300
+  floor        | 310       | 250
+}
+
+pub table Job | area: Int | r_before: Int | r_after: Int {
+  small       | 10        | 100           | 600
+  odd         | 91        | 137           | 610
+  large       | 200       | 50            | 700
+  huge        | 10_000    | 0             | 2000
+  thin        | 40        | 50            | 299
+}
+
+pub table Sum | cents: Int {
+  small_roof  | 11_000
+  modest      | 150_000
+  one_cap     | 500_000
+}
+
+pub type Call =
+  | deposit(RefNumber, Sum)
+  | submit(Contractor, Home, Part, Job)
+  | cancel(Canceller, Id)
+  | inspect(Id, Job)
+  | fund
+  | dwelling(Home)
+  | list(Canceller)
+
+pub data Answer { status: Int, body: Text }
+
+// Makes the call on the real server.
+pub fn send(call: Call) -> Answer? {
+  reply = match call {
+    :deposit(ref, sum) => clients.deposit("d{ref}", sum.cents)
+    :submit(who, home, part, job) =>
+      clients.submit(who.name, "H{home}", part.name, job.area, job.r_before, job.r_after)
+    :cancel(who, id) => clients.cancel(who.name, id)
+    :inspect(id, job) => clients.inspect("inspector1", id, job.area, job.r_before, job.r_after)
+    :fund => client("ann").get("/fund")
+    :dwelling(home) => client("bob").get("/dwellings/H{home}")
+    :list(who) => client(who.name).get("/claims")
+  }
+
+  // With no reply or a 5xx, the caller can't tell what happened.
+  if reply.end is :status(status) and status < 500 {
+    Answer { status, body: reply.body }
+  } else {
+    none
+  }
+}
+
+data Entry {
+  contractor: Text,
+  home: Int,
+  part: Part,
+  job: Job,
+  amount: Int,
+  status: Text = "waiting",
+  payout: Int = 0,
+  measured: Job? = none,
+}
+
+pub type Model { deposits: Map<Int, Int> = Map(), entries: List<Entry> = [] }
+
+pub fn Model.new() -> Model { Model {} }
+
+fn quote(part: Part, job: Job) -> Int {
+  gain = min(job.r_after - job.r_before, 500)
+  if gain <= 0 or job.r_after < part.minimum { 0 } else { job.area * part.rate * gain / 100 }
+}
+
+fn refused(status: Int, word: Str) -> Answer {
+  Answer { status, body: json.object().put("error", word).finish() }
+}
+
+fn Entry.is_open(self) -> Bool { @status == "waiting" or @status == "reserved" }
+fn Entry.is_seen_by(self, who: Canceller) -> Bool { who is :office or @contractor == who.name }
+
+fn Model.deposited(self) -> Int { @deposits.values().sum() }
+fn Model.paid(self) -> Int { @entries.sum(e => e.payout) }
+
+fn Model.reserved(self) -> Int {
+  @entries.filter(e => e.status == "reserved").sum(e => e.amount)
+}
+
+fn Model.available(self) -> Int { @deposited() - @paid() - @reserved() }
+fn Model.paid_at(self, home: Int) -> Int { @entries.filter(e => e.home == home).sum(e => e.payout) }
+
+fn Model.held_at(self, home: Int) -> Int {
+  @entries.filter(e => e.home == home and e.is_open()).sum(e => e.amount)
+}
+
+fn Model.room_at(self, home: Int) -> Int { 500_000 - @paid_at(home) - @held_at(home) }
+
+fn Model.promote(edit self) {
+  for at in 0..@entries.size {
+    if @entries[at].status != "waiting" { continue }
+    if @entries[at].amount > @available() { break }
+    @entries[at].status = "reserved"
+  }
+}
+
+// The second half of P4.
+pub fn Model.is_sound(self) -> Bool {
+  head = @entries.first_where(e => e.status == "waiting")
+  @available() >= 0
+    and @entries.all(e => @room_at(e.home) >= 0)
+    and (head.map(e => e.amount > @available()) else true)
+}
+
+fn job_json(job: Job) -> Text {
+  "\"area\":{job.area},\"r_before\":{job.r_before},\"r_after\":{job.r_after}"
+}
+
+fn Model.claim_json(self, id: Int) -> Text {
+  e = @entries[id - 1]
+  place = @entries[..id].count(other => other.status == "waiting")
+  position = if e.status == "waiting" { "{place}" } else { "null" }
+  inspection = if e.measured is some(job) {
+    `{"inspector":"inspector1",` + job_json(job) + "}"
+  } else {
+    "null"
+  }
+
+  "\{\"id\":{id},\"contractor\":\"{e.contractor}\",\"dwelling\":\"H{e.home}\","
+    + "\"element\":\"{e.part}\",{job_json(e.job)},\"quote\":{quote(e.part, e.job)},"
+    + "\"amount\":{e.amount},\"status\":\"{e.status}\",\"position\":{position},"
+    + "\"payout\":{e.payout},\"inspection\":{inspection}}"
+}
+
+// Makes the call on the model.
+pub fn Model.answer(edit self, call: Call) -> Answer {
+  match call {
+    :deposit(ref, sum) => @deposit(ref, sum.cents)
+    :submit(who, home, part, job) => @submit(who.name, home, part, job)
+    :cancel(who, id) => @cancel(who, id)
+    :inspect(id, job) => @inspect(id, job)
+    :fund => {
+      body = json.object()
+        .put("deposited", @deposited())
+        .put("paid", @paid())
+        .put("reserved", @reserved())
+        .put("available", @available())
+        .put("waiting_count", @entries.count(e => e.status == "waiting"))
+      Answer { status: 200, body: body.finish() }
+    }
+    :dwelling(home) => {
+      body = json.object()
+        .put("dwelling", "H{home}")
+        .put("cap", 500_000)
+        .put("paid", @paid_at(home))
+        .put("held", @held_at(home))
+        .put("room", @room_at(home))
+      Answer { status: 200, body: body.finish() }
+    }
+    :list(who) => {
+      var listed = List<Text>()
+      for at, e in @entries {
+        if e.is_seen_by(who) { listed.push(@claim_json(at + 1)) }
+      }
+
+      Answer { status: 200, body: `{"claims":[` + listed.join(",") + `],"next":null}` }
+    }
+  }
+}
+
+fn Model.deposit(edit self, ref: Int, cents: Int) -> Answer {
+  body = json.object().put("ref", "d{ref}").put("amount", cents).finish()
+  if @deposits.get(ref) is some(known) {
+    return if known == cents { Answer { status: 200, body } } else { refused(409, "ref_conflict") }
+  }
+
+  @deposits[ref] = cents
+  @promote()
+  Answer { status: 201, body }
+}
+
+fn Model.submit(edit self, contractor: Str, home: Int, part: Part, job: Job) -> Answer {
+  if quote(part, job) == 0 { return refused(422, "not_eligible") }
+  if @entries.any(e => e.home == home and e.part == part and (e.is_open() or e.status == "paid")) {
+    return refused(409, "duplicate_claim")
+  }
+
+  if @room_at(home) == 0 { return refused(409, "dwelling_cap") }
+  amount = min(quote(part, job), @room_at(home))
+  @entries.push(Entry { contractor, home, part, job, amount })
+  @promote()
+  Answer { status: 201, body: @claim_json(@entries.size) }
+}
+
+fn Model.cancel(edit self, who: Canceller, id: Int) -> Answer {
+  if id > @entries.size or not @entries[id - 1].is_seen_by(who) { return refused(404, "not_found") }
+  if not @entries[id - 1].is_open() { return refused(409, "wrong_state") }
+  @entries[id - 1].status = "cancelled"
+  @promote()
+  Answer { status: 200, body: @claim_json(id) }
+}
+
+fn Model.inspect(edit self, id: Int, job: Job) -> Answer {
+  if id > @entries.size { return refused(404, "not_found") }
+  edit e = @entries[id - 1]
+  if e.status != "reserved" { return refused(409, "wrong_state") }
+  e.payout = min(e.amount, quote(e.part, job))
+  e.status = if e.payout > 0 { "paid" } else { "failed" }
+  e.measured = job
+  @promote()
+  Answer { status: 200, body: @claim_json(id) }
+}
+
+// Expects everything that can be read from the server to be as it is in the model.
+pub fn Model.expect_on_server(edit self) {
+  for call in [Call.fund, :dwelling(1), :dwelling(2), :list(:office)] {
+    expect send(call) == @answer(call)
+  }
+
+  expect @is_sound()
+}
