@@ -39,6 +39,9 @@ pub type Call =
   | dwelling(Home)
   | list(Canceller)
 
+// Between them, these show all that the server has.
+pub const reads: List<Call> = [:fund, :dwelling(1), :dwelling(2), :list(:office)]
+
 pub data Answer { status: Int, body: Text }
 
 // Makes the call on the real server.
@@ -222,9 +225,7 @@ fn Model.inspect(edit self, id: Int, job: Job) -> Answer {
 
 // Expects everything that can be read from the server to be as it is in the model.
 pub fn Model.expect_on_server(edit self) {
-  for call in [Call.fund, :dwelling(1), :dwelling(2), :list(:office)] {
-    expect send(call) == @answer(call)
-  }
+  for call in reads { expect send(call) == @answer(call) }
 
   expect @is_sound()
 }

@@ -1,7 +1,9 @@
 // The promises in SPEC.md that are tested, each against the model.
-import server/scenarios { kill, start }
+import concurrency_check
+import tasks
+import server/scenarios { kill, power_loss, start }
 import ./clients { with_server }
-import ./model { Call, Model, send }
+import ./model { Call, Model, reads, send }
 
 with scenarios
 
@@ -29,5 +31,98 @@ test "P4: replies agree with the model" (starts_busy: Bool, calls: Calls) {
     var model = Model.new()
     if starts_busy { play(edit model, busy_office) }
     play(edit model, calls)
+  })
+}
+
+// Makes the calls at once, and expects that some order of them explains every reply and what's
+// left on the server. Returns the statuses.
+fn race_after(first: [Call], calls: [Call]) -> List<Int> {
+  var model = Model.new()
+  play(edit model, first)
+
+  pace = concurrency_check.Timing {}
+  var records = simulate(only: [], () => {
+    tasks.map(calls, call => concurrency_check.call(call, pace, sent => send(sent)))
+  })
+
+  statuses =
+    records.map(record => (record.result else none)?.status else panic("a call got no answer"))
+  for call in reads {
+    records.push(concurrency_check.call(call, pace, sent => send(sent)))
+  }
+
+  violation = concurrency_check.find_violation(
+    model,
+    concurrency_check.merge([records]),
+    (state, record) => { record.result == some(some(state.answer(record.request))) },
+  )
+
+  expect violation is none
+  statuses
+}
+
+test "P5: of the inspections and cancellations that race for a claim, exactly one succeeds" {
+  with_server(() => {
+    calls: List<Call> = [
+      :inspect(1, :small),
+      :cancel(:ann, 1),
+      :inspect(1, :thin),
+      :cancel(:office, 1),
+    ]
+    expect race_after(busy_office, calls).sorted() == [200, 409, 409, 409]
+  })
+}
+
+test "P5: claims that race for the same money and the same room don't both get it" {
+  with_server(() => {
+    calls: List<Call> = [
+      :submit(:ann, 1, :roof, :huge),
+      :submit(:bob, 1, :wall, :huge),
+      :submit(:bob, 2, :wall, :huge),
+    ]
+
+    expect race_after([:deposit(1, :one_cap)], calls).sorted() == [201, 201, 409]
+    expect clients.fund("reserved") == 500_000 and clients.fund("waiting_count") == 1
+  })
+}
+
+test "P5: a deposit that races with its own repeats counts once" {
+  with_server(() => {
+    expect race_after(busy_office, List.filled(3, Call.deposit(2, :modest))).sorted()
+      == [200, 200, 201]
+  })
+}
+
+type FewCalls = List<Call> where it.size <= 5
+
+test "P5: any calls made at once take effect one at a time" (calls: FewCalls) {
+  with_server(() => { _ = race_after(busy_office, calls) })
+}
+
+// Each run has another fault during the call, such as a kill, a power loss or a full disk.
+test "P6: whatever fails, a change is there in full or wasn't acknowledged" {
+  with_server(() => {
+    var before = Model.new()
+    for call in busy_office { expect send(call) == before.answer(call) }
+
+    // The first three each reserve the two waiting claims.
+    call = each(
+      Call.deposit(2, :modest),
+      Call.cancel(:ann, 1),
+      Call.inspect(1, :small),
+      Call.submit(:ann, 2, :wall, :small),
+    )
+    var after = copy before
+    expected = after.answer(call)
+
+    answer = simulate(() => send(call))
+    expect answer is none or answer == expected
+    power_loss()
+    start([])
+
+    is_absent = answer is none and send(:list(:office)) == before.answer(:list(:office))
+    var model = if is_absent { before } else { after }
+    model.expect_on_server()
+    play(edit model, [:submit(:bob, 2, :floor, :small)])  // This gets the next id.
   })
 }
