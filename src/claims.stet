@@ -53,6 +53,17 @@ pub fn Claim.may_become(self, next: Claim) -> Bool {
   }
 }
 
+// Whether this caller may be the one whose call leaves the claim as it now is.
+pub fn Claim.may_be_saved_by(self, caller: Str, is_new: Bool) -> Bool {
+  role = role_of(caller)
+  if is_new { return role is :contractor and caller == @terms.contractor }
+  match @status {
+    :waiting | :reserved => true  // Anyone's call may free the money for it.
+    :paid | :failed => role is :inspector and @inspection?.inspector == caller
+    :cancelled => role is :office or caller == @terms.contractor
+  }
+}
+
 // R11.
 pub fn may_see(viewer: Str, contractor: Str) -> Bool {
   claim result == (viewer == contractor or viewer == "office" or viewer.starts_with("inspector"))

@@ -181,6 +181,7 @@ fn State.promote(edit self) {
 // ## Rules
 
 pub State is saved_state.Stored {
+  // This runs after every change, whichever route made it. Each rule reads only the changed rows.
   fn rules(before: State, after: State, edit tx: Tx) {
     State { fund, deposits, claims, dwellings } = after
 
@@ -245,6 +246,7 @@ pub State is saved_state.Stored {
     kept_paid_as_earned = tx.keeps_rule("a payout is what the measured work earns", paid_as_earned)
     proved require kept_paid_as_earned
 
+    // The rest aren't proved. A change that breaks one gets 500, and saves nothing.
     head = after.first_waiting(1)
     in_turn = claims.all_changes(before.claims, (id, _, row) => {
       row?.status != :reserved or head.all(((head_id, _)) => id < head_id)
@@ -254,5 +256,12 @@ pub State is saved_state.Stored {
 
     head_needs_more = head.all(((_, row)) => row.terms.amount > fund.available())
     tx.guard_rule("the first waiting claim needs more than is available", head_needs_more)
+
+    by_right = deposits.all_changes(before.deposits, (_, _, _) => role_of(tx.user_id) is :office)
+      and claims.all_changes(before.claims, (_, old_row, new_row) => {
+        new_row is some(row) and row.may_be_saved_by(tx.user_id, is_new: old_row is none)
+      })
+
+    tx.guard_rule("a caller does only what their role allows", by_right)
   }
 }
