@@ -6,6 +6,7 @@ import system
 import server/auth
 import server/config
 import server/http { Response }
+import server/origins
 import server/saved_state
 import ./input
 import ./refusal { Refusal }
@@ -50,7 +51,11 @@ fn main() {
   system.private_file_modes()  // so that this machine's other users can't read what it saves
   port = settings.port("PORT") else 8080
   tokens = config.tokens_from_env("TOKENS")
-  http_config = http.Config { max_body: input.max_body }
+  http_config = http.Config {
+    max_body: input.max_body,
+    // No cookie signs anyone in, so another site's page can't forge a call. Only the token counts.
+    cross_site_writes: origins.allow_cross_site_writes(),
+  }
 
   // Check the settings first, since opening the data may upgrade it, and that can't be undone.
   http_config.validate(host)

@@ -17,6 +17,7 @@ test "refusals come in the order of the spec's table" {
     expect refusal_in(office.post("/deposits", `{"ref":null}`)) == "400 missing_field"
     expect refusal_in(office.post("/deposits", `{"ref":null,"amount":1}`)) == "400 invalid_field"
     expect office.get("/deposits").header("allow") == "POST"
+    expect office.call("HEAD", "/fund", "").status() == 405
   })
 }
 
@@ -84,5 +85,17 @@ test "a body that isn't needed is ignored, unless it's over the limit" {
   with_server(() => {
     expect client("ann").call("GET", "/fund", "x".repeat(4096)).status() == 200
     expect refusal_in(client("ann").call("GET", "/fund", "x".repeat(4097))) == "413 too_large"
+  })
+}
+
+test "a call from another site's page is judged by its token alone" {
+  with_server(() => {
+    body = `{"ref":"a","amount":7}`
+    stranger = anonymous().with_header("origin", "http://example.com")
+    expect refusal_in(stranger.post("/deposits", body, :text)) == "401 unauthorized"
+
+    office =
+      client("office").with_header("origin", "http://example.com").with_header("cookie", "a=b")
+    expect office.post("/deposits", body, :text).status() == 201
   })
 }
