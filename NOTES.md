@@ -4,6 +4,11 @@
 - **Does the limit of 4,096 bytes cover a body that the route ignores?** We take it that it does, so
   a cancel or a GET with a longer body gets `too_large`.
 - **Is HEAD a wrong method?** The table of routes doesn't list it, so it gets 405.
+- **What if TOKENS lists a token of the wrong form?** It's accepted as listed, and the log warns of
+  one that's under 16 bytes.
+- **May the server library go beyond "Reach"?** It reads a few optional variables of its own, such
+  as HOSTS, BACKUP_SENT and STET_MEMORY, reads the folder that BACKUP_SENT names if that's set, and
+  draws random numbers for its own ids. No rule depends on any of those, so we've left them.
 
 ## Rules that must always hold
 1. The office never promises or pays more money than was deposited, and no cent goes missing.
@@ -18,3 +23,11 @@
 
 ## Other rules
 - An `idempotency-key` header is ignored. A repeated call is judged by R4, R7, R8 and R10 alone.
+- `-0` is the number 0, and `after` and `limit` may have leading zeros. A body that begins with a
+  byte-order mark gets `bad_json`.
+- A path is matched after percent-decoding. A final or doubled slash gets `not_found`.
+- A 405 has an `allow` header.
+- A failure that SPEC.md has no word for keeps the server library's status and word, in the usual
+  error body. Examples are a full disk (507), overload (503) and a path over 4,096 bytes (414). After
+  a 5xx, a change may have been saved, so read before you retry.
+- PORT defaults to 8080, and DATA to `data`. The server won't start without TOKENS.
