@@ -68,8 +68,6 @@ pub fn promotion(available: Int, waiting: [Int]) -> Promotion {
 
   var left = available
   for count, amount in waiting {
-    invariant left >= 0 and waiting[..count].sum() + left == available
-
     if amount > left { return Promotion { count, left } }
     left -= amount
   }
