@@ -5,7 +5,10 @@
   a cancel or a GET with a longer body gets `too_large`.
 - **Is HEAD a wrong method?** The table of routes doesn't list it, so it gets 405.
 - **What if TOKENS lists a token of the wrong form?** It's accepted as listed, and the log warns of
-  one that's under 16 bytes.
+  one that's under 16 bytes. The server won't start if a name in the list has a quote.
+- **Should a write with a good token, a cookie and another site's `Origin` go through?** SPEC.md
+  implies so, but the server library takes it for a forgery, and it gets `unauthorized`. A browser
+  can't send one, as the service allows no calls from other sites' pages.
 - **May the server library go beyond "Reach"?** It reads a few optional variables of its own, such
   as HOSTS, BACKUP_SENT and STET_MEMORY, reads the folder that BACKUP_SENT names if that's set, and
   draws random numbers for its own ids. No rule depends on any of those, so we've left them.

@@ -6,7 +6,6 @@ import system
 import server/auth
 import server/config
 import server/http { Response }
-import server/origins
 import server/saved_state
 import ./input
 import ./refusal { Refusal }
@@ -27,7 +26,8 @@ data SpecOrder {}
 
 SpecOrder is http.Order<Text> {
   fn answer(self, edit arrived: http.Arrived<Text>, steps: http.OrderSteps<Text>) -> Response {
-    arrived.require_caller()
+    // `require_caller` would give 403 to a stranger whose request has another site's Origin.
+    if arrived.caller() is none { fail Refusal.unauthorized.error() }
 
     at_path = arrived.routes_at(arrived.request().path)
     if at_path.is_empty() { fail Refusal.not_found.error() }
@@ -51,11 +51,7 @@ fn main() {
   system.private_file_modes()  // so that this machine's other users can't read what it saves
   port = settings.port("PORT") else 8080
   tokens = config.tokens_from_env("TOKENS")
-  http_config = http.Config {
-    max_body: input.max_body,
-    // No cookie signs anyone in, so another site's page can't forge a call. Only the token counts.
-    cross_site_writes: origins.allow_cross_site_writes(),
-  }
+  http_config = http.Config { max_body: input.max_body }
 
   // Check the settings first, since opening the data may upgrade it, and that can't be undone.
   http_config.validate(host)

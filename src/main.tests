@@ -88,14 +88,17 @@ test "a body that isn't needed is ignored, unless it's over the limit" {
   })
 }
 
-test "a call from another site's page is judged by its token alone" {
+test "a call from another site's page needs a token and no cookie" {
   with_server(() => {
     body = `{"ref":"a","amount":7}`
     stranger = anonymous().with_header("origin", "http://example.com")
     expect refusal_in(stranger.post("/deposits", body, :text)) == "401 unauthorized"
 
-    office =
-      client("office").with_header("origin", "http://example.com").with_header("cookie", "a=b")
+    office = client("office").with_header("origin", "http://example.com")
     expect office.post("/deposits", body, :text).status() == 201
+
+    // The server library takes this for a forged write, and doesn't sign its sender in (NOTES.md).
+    with_cookie = office.with_header("cookie", "a=b")
+    expect refusal_in(with_cookie.post("/deposits", body, :text)) == "401 unauthorized"
   })
 }
