@@ -37,6 +37,13 @@ pub fn Claim.held(self) -> Int {
   if @is_open() { @terms.amount } else { 0 }
 }
 
+// R1, R4 and R5, stated of a claim that has just been accepted. `room` is what its dwelling had.
+pub fn Claim.starts_as_awarded(self, room: Int) -> Bool {
+  @status is :waiting | :reserved
+    and @terms.quote == rebate.quote(@terms.element, @terms.work)
+    and @terms.amount == min(@terms.quote, room)
+}
+
 // R7, stated of a stored claim.
 pub fn Claim.is_paid_what_it_earned(self) -> Bool {
   inspection = @inspection else return @payout == 0 and @status is :waiting | :reserved | :cancelled

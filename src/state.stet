@@ -229,6 +229,23 @@ pub State is saved_state.Stored {
       tx.keeps_rule("a dwelling holds the amounts of its open claims", held_adds_up)
     proved require kept_held_adds_up
 
+    starts_as_awarded = claims.all_changes(before.claims, (_, old_row, new_row) => {
+      if old_row is not none { return true }
+      new_row is some(row) and row.starts_as_awarded(before.dwelling(row.terms.dwelling).room())
+    })
+
+    kept_starts_as_awarded =
+      tx.keeps_rule("a new claim is open, with the quote and amount it's due", starts_as_awarded)
+    proved require kept_starts_as_awarded
+
+    // With no claim ever deleted, this makes the order of the ids the order of acceptance.
+    joins_the_end = claims.all_changes(before.claims, (id, old_row, _) => {
+      old_row is not none or id == before.claims.size() + 1
+    })
+
+    kept_joins_the_end = tx.keeps_rule("a new claim gets the next id", joins_the_end)
+    proved require kept_joins_the_end
+
     steps_allowed = claims.all_changes(before.claims, (_, old_row, new_row) => {
       was = old_row else return true
       new_row is some(row) and (row == was or was.may_become(row))

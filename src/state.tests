@@ -37,6 +37,67 @@ test "a deposit is final, and the totals follow the rows" {
   expect broken_by("office", state => state.dwellings.remove("H2")).starts_with("a dwelling holds")
 }
 
+// Saves a claim without `State.submit`, and keeps the totals in step with it.
+fn State.forge(edit self, id: Int, row: Claim) {
+  var totals = @dwelling(row.terms.dwelling)
+  totals.hold(row.terms.amount)
+  if not row.is_open() { totals.settle(row.terms.amount, row.payout) }
+  @dwellings.put(row.terms.dwelling, totals)
+  @claims.insert(id, row)
+}
+
+fn new_terms() -> Terms {
+  Terms { contractor: "bob", dwelling: "H5", element: :roof, work, quote: 1100, amount: 1100 }
+}
+
+const admission_rule = "a new claim is open, with the quote and amount it's due"
+
+test "a new claim's quote follows R1, and its amount follows R4" {
+  terms = new_terms()
+  expect broken_by("bob", state => state.forge(5, Claim { terms })) == ""
+
+  wrong = each(
+    Terms { ..terms, quote: 1101, amount: 1101 },
+    Terms { ..terms, quote: 1099, amount: 1099 },
+    Terms { ..terms, amount: 1101 },
+    Terms { ..terms, amount: 1099 },
+    Terms { ..terms, work: Measurements { ..work, r_after: 599 } },
+  )
+  expect broken_by("bob", state => state.forge(5, Claim { terms: wrong })) == admission_rule
+}
+
+test "a claim that's cut to its dwelling's room gets all of that room" {
+  huge = Measurements { ..work, area: 10_000 }
+  terms = Terms { ..new_terms(), dwelling: "H1", element: :wall, work: huge, quote: 24_000_000 }
+  for (amount, broken) in [(498_900, ""), (498_899, admission_rule)] {
+    row = Claim { terms: Terms { ..terms, amount } }
+    expect broken_by("bob", state => state.forge(5, row)) == broken
+  }
+}
+
+test "a contractor can't save a claim that's already paid, failed or cancelled" {
+  terms = new_terms()
+  expect broken_by("bob", state => {
+    inspection = Inspection { inspector: "inspector1", measured: work }
+    state.cancel("ann", 2)
+    state.cancel("ann", 4)
+    state.cancel("ann", 3)
+    state.forge(5, Claim { terms, status: :paid, payout: 1100, inspection })
+    state.fund.reserve(1100)
+    state.fund.settle(1100, 1100)
+  }) == admission_rule
+
+  inspection = Inspection { inspector: "inspector1", measured: Measurements { ..work, r_after: 0 } }
+  for row in [Claim { terms, status: :failed, inspection }, Claim { terms, status: :cancelled }] {
+    expect broken_by("bob", state => state.forge(5, row)) == admission_rule
+  }
+}
+
+test "a new claim can't go to the front of the list, or skip an id" {
+  expect broken_by("bob", state => state.forge(each(0, 6), Claim { terms: new_terms() }))
+    == "a new claim gets the next id"
+}
+
 test "a claim's terms are fixed, and so is all of a paid one" {
   rule = "a claim only moves forward, and keeps its terms"
   expect broken_by("ann", state => state.edit_claim(3, row => row.terms.contractor = "bob")) == rule

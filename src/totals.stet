@@ -44,7 +44,11 @@ pub Dwelling is store.Row
 
 pub fn Dwelling.new() -> Dwelling { Dwelling {} }
 
-pub fn Dwelling.room(self) -> Size { cap - @paid - @held }
+pub fn Dwelling.room(self) -> Size {
+  claim @paid + @held + result == 500_000
+
+  cap - @paid - @held
+}
 
 pub fn Dwelling.hold(edit self, amount: Amount) {
   proved require amount <= @room()
