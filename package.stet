@@ -6,3 +6,5 @@ limits src/main.stet
   // The store reads this only if an operator sets it, to compare the data with its last backup.
   may read $BACKUP_SENT
   may edit ($DATA or data)
+  // A change that called this would escape the proofs of `State.rules`.
+  nobody may use saved_state.Tx.skip_proof

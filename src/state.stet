@@ -64,7 +64,22 @@ pub fn State.waiting_ahead_of(self, id: Int) -> Int {
   @claims.all_with_key(it => it.status, Status.waiting.name).before(id).count()
 }
 
+// Returns the front of the waiting list, in order and with nobody left out.
 fn State.first_waiting(self, most: Int) -> List<(Int, Claim)> {
+  require most > 0
+  claim result.size <= most
+  claim every (id, row) in result { @claims.row(id) == some(row) and row.status is :waiting }
+  claim every i in 0..result.size {
+    every j in i + 1..result.size { result[i].0 < result[j].0 }
+  }
+
+  claim every id: Int {
+    if @is_waiting(id) {
+      (any i in 0..result.size { result[i].0 == id })
+        or (result.size == most and result[most - 1].0 < id)
+    }
+  }
+
   @claims.all_with_key(it => it.status, Status.waiting.name).limit(most).to_list()
 }
 
@@ -158,25 +173,87 @@ fn State.settle_totals(edit self, was: Claim, payout: Size) {
 
 // R6.
 fn State.promote(edit self) {
+  claim @only_reserves_since(old self)
+  claim @nobody_jumped_since(old self)
+  claim @head_needs_more()
+
   loop {
+    invariant @only_reserves_since(old self)
+    invariant @nobody_jumped_since(old self)
+
     batch = @first_waiting(promotion_batch)
     amounts = batch.map(((_, row)) => row.terms.amount)
     promoted = rebate.promotion(@fund.available(), amounts)
+    spec start = self
     for at in 0..promoted.count {
       invariant @fund.available() == amounts[at..promoted.count].sum() + promoted.left
-
-      (id, row) = batch[at]
-      if @claims.get(id) != some(row) or row.status is not :waiting {
-        panic("the index lists each waiting claim once")
+      invariant @only_reserves_since(old self)
+      invariant every id: Int {
+        @is_waiting(id) == (start.is_waiting(id) and (at == 0 or batch[at - 1].0 < id))
       }
 
+      invariant every id: Int {
+        if @is_waiting(id) { @claims.row(id) == start.claims.row(id) }
+      }
+
+      (id, row) = batch[at]
+      prove @claims.row(id) == some(row) and row.status is :waiting
       @claims.put(id, Claim { ..row, status: :reserved })
       @fund.reserve(row.terms.amount)
     }
 
-    if promoted.count < promotion_batch { return }
+    if promoted.count < promotion_batch {
+      prove if promoted.count == batch.size {
+        every id: Int { not @is_waiting(id) }
+      }
+
+      prove if promoted.count < batch.size { amounts[promoted.count] > promoted.left }
+      prove if promoted.count < batch.size { @is_waiting(batch[promoted.count].0) }
+      prove if promoted.count < batch.size {
+        every id: Int {
+          if @is_waiting(id) { batch[promoted.count].0 <= id }
+        }
+      }
+
+      return
+    }
   }
 }
+
+// ## The waiting list, as claims see it
+
+spec fn State.is_waiting(self, id: Int) -> Bool { @claims.row(id)?.status == :waiting }
+
+// Each claim is as it was, or was waiting and is now reserved.
+spec fn State.only_reserves_since(self, was: State) -> Bool {
+  every id: Int {
+    @claims.row(id) == was.claims.row(id)
+      or (was.claims.row(id) is some(row)
+        and row.status is :waiting
+        and @claims.row(id) == some(Claim { ..row, status: :reserved }))
+  }
+}
+
+// Each claim that has left the waiting list was ahead of every claim that's still on it.
+spec fn State.nobody_jumped_since(self, was: State) -> Bool {
+  every gone: Int {
+    every left: Int {
+      if was.is_waiting(gone) and not @is_waiting(gone) and @is_waiting(left) { gone < left }
+    }
+  }
+}
+
+// The first waiting claim, if there is one, needs more than is available.
+spec fn State.head_needs_more(self) -> Bool {
+  every id: Int {
+    if @claims.row(id) is some(row) and row.status is :waiting {
+      row.terms.amount > @fund.deposited - @fund.paid - @fund.reserved
+        or any earlier: Int { earlier < id and @is_waiting(earlier) }
+    }
+  }
+}
+
+pub proof fn new_state_is_valid() { claim State {}.head_needs_more() }
 
 // ## Rules
 
@@ -263,17 +340,24 @@ pub State is saved_state.Stored {
     kept_paid_as_earned = tx.keeps_rule("a payout is what the measured work earns", paid_as_earned)
     proved require kept_paid_as_earned
 
-    // The rest aren't proved. A change that breaks one gets 500, and saves nothing.
     head = after.first_waiting(1)
     in_turn = claims.all_changes(before.claims, (id, _, row) => {
       row?.status != :reserved or head.all(((head_id, _)) => id < head_id)
     })
 
-    tx.guard_rule("nobody jumps the waiting list", in_turn)
+    kept_in_turn = tx.keeps_rule("nobody jumps the waiting list", in_turn)
+    proved require kept_in_turn
 
     head_needs_more = head.all(((_, row)) => row.terms.amount > fund.available())
     tx.guard_rule("the first waiting claim needs more than is available", head_needs_more)
 
+    // A change that saves nothing leaves the head as it was, so this is proved from one state to
+    // the next, starting at `new_state_is_valid`.
+    if not tx.skips_proof {
+      proved require if before.head_needs_more() { after.head_needs_more() and head_needs_more }
+    }
+
+    // This isn't proved. A change that breaks it gets 500, and saves nothing.
     by_right = deposits.all_changes(before.deposits, (_, _, _) => role_of(tx.user_id) is :office)
       and claims.all_changes(before.claims, (_, old_row, new_row) => {
         new_row is some(row) and row.may_be_saved_by(tx.user_id, is_new: old_row is none)
