@@ -56,7 +56,12 @@ pub fn State.ids_for(self, viewer: Str, filter: Filter) -> List<Int> {
   }
 }
 
-pub fn State.dwelling(self, ref: Str) -> Dwelling { @dwellings.get(ref) else Dwelling.new() }
+pub fn State.dwelling(self, ref: Str) -> Dwelling {
+  claim result.paid == (@dwellings.row(ref)?.paid else 0)
+  claim result.held == (@dwellings.row(ref)?.held else 0)
+
+  @dwellings.get(ref) else Dwelling.new()
+}
 
 pub fn State.waiting_count(self) -> Int { @claims.count_by(it => it.status, Status.waiting.name) }
 
@@ -84,6 +89,17 @@ fn State.first_waiting(self, most: Int) -> List<(Int, Claim)> {
 }
 
 fn State.is_at_claim_limit(self, contractor: Str) -> Bool {
+  claim result == not @has_place_for(contractor)
+
+  // `has_place_for` counts by the indexes, as the code does, so this says what they hold.
+  claim every id: Int {
+    row = @claims.row(id)
+    is_own = row is some(found) and found.terms.contractor == contractor
+    @claims_by(contractor).has(id) == is_own
+      and @claims_in(contractor, :waiting).has(id) == (is_own and row?.status == :waiting)
+      and @claims_in(contractor, :reserved).has(id) == (is_own and row?.status == :reserved)
+  }
+
   open = [Status.waiting, :reserved].sum(status => {
     @claims.count_by(it => it.contractor_and_status, (contractor, status.name))
   })
@@ -99,6 +115,18 @@ pub type Deposited = added | repeated
 
 // R10.
 pub fn State.deposit(edit self, ref: Ref, amount: DepositAmount) -> Deposited {
+  claim succeeds == match old @deposits.row(ref) {
+    some(known) => known == amount
+    none => old @deposits.size() < 10_000
+  }
+
+  claim if succeeds {
+    @deposits.row(ref) == some(amount) and (result is :added) == (old @deposits.row(ref) is none)
+  }
+
+  claim if succeeds and result is :repeated { identical(self, old self) }
+  claim @only_reserves_since(old self)
+
   if @deposits.get(ref) is some(known) {
     if known != amount { fail Refusal.ref_conflict.error() }
     return :repeated
@@ -119,6 +147,23 @@ pub fn State.submit(
   element: Element,
   work: Measurements,
 ) -> Int {
+  claim succeeds
+    == (rebate.quote_by_spec(element, work) > 0
+      and not (old self).has_live_claim(dwelling, element)
+      and (old self).dwelling(dwelling).room() > 0
+      and (old self).has_place_for(contractor))
+  claim if succeeds {
+    @claims.row(result) is some(row)
+      and row.terms.contractor == contractor
+      and row.terms.dwelling == dwelling
+      and row.terms.element == element
+      and row.terms.work == work
+  }
+
+  claim if succeeds {
+    every other: Int { other == result or @at_most_reserves(old self, other) }
+  }
+
   var totals = @dwelling(dwelling)
   quote = rebate.quote(element, work)
   is_duplicate = @claims.count_by(it => it.dwelling_and_element, (dwelling, element.name)) > 0
@@ -141,6 +186,16 @@ pub fn State.submit(
 
 // R7.
 pub fn State.inspect(edit self, inspector: Str, id: Int, measured: Measurements) {
+  claim succeeds
+    == (old @claims.row(id) is some(was)
+      and was.status is :reserved
+      and may_see(inspector, was.terms.contractor))
+  claim if succeeds {
+    @claims.row(id)?.inspection == some(Inspection { inspector, measured })
+  }
+
+  claim every other: Int { other == id or @at_most_reserves(old self, other) }
+
   row = @claim_for(inspector, id)
   if row.status is not :reserved { fail Refusal.wrong_state.error() }
 
@@ -153,6 +208,13 @@ pub fn State.inspect(edit self, inspector: Str, id: Int, measured: Measurements)
 
 // R8.
 pub fn State.cancel(edit self, caller: Str, id: Int) {
+  claim succeeds
+    == (old @claims.row(id) is some(was)
+      and was.status is :waiting | :reserved
+      and may_see(caller, was.terms.contractor))
+  claim if succeeds { @claims.row(id)?.status == :cancelled }
+  claim every other: Int { other == id or @at_most_reserves(old self, other) }
+
   row = @claim_for(caller, id)
   if not row.is_open() { fail Refusal.wrong_state.error() }
 
@@ -176,6 +238,7 @@ fn State.promote(edit self) {
   claim @only_reserves_since(old self)
   claim @nobody_jumped_since(old self)
   claim @head_needs_more()
+  claim identical(@deposits, old @deposits)
 
   loop {
     invariant @only_reserves_since(old self)
@@ -220,18 +283,46 @@ fn State.promote(edit self) {
   }
 }
 
+// ## Admission, as claims see it
+
+// Someone has an open or paid claim for this element of the dwelling.
+spec fn State.has_live_claim(self, dwelling: Str, element: Element) -> Bool {
+  any id: Int {
+    @claims.row(id) is some(row)
+      and row.terms.dwelling == dwelling
+      and row.terms.element == element
+      and row.status is :waiting | :reserved | :paid
+  }
+}
+
+// One more claim by this contractor would be within SPEC.md's limits.
+spec fn State.has_place_for(self, contractor: Str) -> Bool {
+  open = @claims_in(contractor, :waiting).size() + @claims_in(contractor, :reserved).size()
+  @claims.size() < 100_000 and @claims_by(contractor).size() < 20_000 and open < 200
+}
+
+spec fn State.claims_by(self, contractor: Str) -> SpecMap<Int, Claim> {
+  @claims.rows_with(it => it.contractor, contractor)
+}
+
+spec fn State.claims_in(self, contractor: Str, status: Status) -> SpecMap<Int, Claim> {
+  @claims.rows_with(it => it.contractor_and_status, (contractor, status.name))
+}
+
 // ## The waiting list, as claims see it
 
 spec fn State.is_waiting(self, id: Int) -> Bool { @claims.row(id)?.status == :waiting }
 
-// Each claim is as it was, or was waiting and is now reserved.
+// This claim is as it was, or was waiting and is now reserved.
+spec fn State.at_most_reserves(self, was: State, id: Int) -> Bool {
+  @claims.row(id) == was.claims.row(id)
+    or (was.claims.row(id) is some(row)
+      and row.status is :waiting
+      and @claims.row(id) == some(Claim { ..row, status: :reserved }))
+}
+
 spec fn State.only_reserves_since(self, was: State) -> Bool {
-  every id: Int {
-    @claims.row(id) == was.claims.row(id)
-      or (was.claims.row(id) is some(row)
-        and row.status is :waiting
-        and @claims.row(id) == some(Claim { ..row, status: :reserved }))
-  }
+  every id: Int { @at_most_reserves(was, id) }
 }
 
 // Each claim that has left the waiting list was ahead of every claim that's still on it.
