@@ -88,6 +88,12 @@ fn State.first_waiting(self, most: Int) -> List<(Int, Claim)> {
   @claims.all_with_key(it => it.status, Status.waiting.name).limit(most).to_list()
 }
 
+fn State.is_claimed(self, dwelling: Str, element: Element) -> Bool {
+  claim result == @has_live_claim(dwelling, element)
+
+  @claims.count_by(it => it.dwelling_and_element, (dwelling, element.name)) > 0
+}
+
 fn State.is_at_claim_limit(self, contractor: Str) -> Bool {
   claim result == not @has_place_for(contractor)
 
@@ -166,10 +172,9 @@ pub fn State.submit(
 
   var totals = @dwelling(dwelling)
   quote = rebate.quote(element, work)
-  is_duplicate = @claims.count_by(it => it.dwelling_and_element, (dwelling, element.name)) > 0
   amount = match rebate.award(quote, totals.paid, totals.held) {
     :not_eligible => fail Refusal.not_eligible.error()
-    _ if is_duplicate => fail Refusal.duplicate_claim.error()
+    _ if @is_claimed(dwelling, element) => fail Refusal.duplicate_claim.error()
     :dwelling_cap => fail Refusal.dwelling_cap.error()
     :granted(granted) => granted
   }
@@ -413,6 +418,15 @@ pub State is saved_state.Stored {
 
     kept_joins_the_end = tx.keeps_rule("a new claim gets the next id", joins_the_end)
     proved require kept_joins_the_end
+
+    is_first_for_element = claims.all_changes(before.claims, (_, old_row, new_row) => {
+      if old_row is not none { return true }
+      new_row is some(row) and not before.is_claimed(row.terms.dwelling, row.terms.element)
+    })
+
+    kept_is_first_for_element =
+      tx.keeps_rule("a new claim's element has no open or paid claim", is_first_for_element)
+    proved require kept_is_first_for_element
 
     steps_allowed = claims.all_changes(before.claims, (_, old_row, new_row) => {
       was = old_row else return true

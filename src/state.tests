@@ -98,6 +98,12 @@ test "a new claim can't go to the front of the list, or skip an id" {
     == "a new claim gets the next id"
 }
 
+test "an element that's paid for, reserved or waiting can't be claimed again" {
+  terms = Terms { ..new_terms(), dwelling: each("H1", "H2", "H3") }
+  expect broken_by("bob", state => state.forge(5, Claim { terms }))
+    == "a new claim's element has no open or paid claim"
+}
+
 test "a claim's terms are fixed, and so is all of a paid one" {
   rule = "a claim only moves forward, and keeps its terms"
   expect broken_by("ann", state => state.edit_claim(3, row => row.terms.contractor = "bob")) == rule
