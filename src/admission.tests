@@ -1,6 +1,9 @@
 // Making a claim, and reading it and its dwelling.
+import tasks
 import server/scenarios
-import ./clients { client, refusal_in, submit, submit_roof, with_server }
+import ./clients {
+  cancel, client, deposit, fund, inspect, refusal_in, status_of, submit, submit_roof, with_server,
+}
 
 with scenarios
 
@@ -31,6 +34,48 @@ test "a claim is refused for the first reason in R4, and uses up no id" {
     expect refusal_in(submit("ann", "FULL", "wall", 1, 0, 500)) == "409 dwelling_cap"
     expect refusal_in(submit_roof("ann", "H200", 1)) == "409 limit_reached"
     expect submit_roof("bob", "H200", 1).int_at("id") == 201
+  })
+}
+
+// Expects that Ann may make one more claim, which gets this id, and then no other.
+fn expect_one_place(id: Int) {
+  expect submit_roof("ann", "H{id}", 1).int_at("id") == id
+  expect refusal_in(submit_roof("ann", "OVER", 1)) == "409 limit_reached"
+}
+
+test "reserved and waiting claims count toward the 200, and closing one frees its place" {
+  with_server(() => {
+    _ = deposit("d1", 1100 * 120)
+    for n in 1..200 { expect submit_roof("ann", "H{n}", 1).status() == 201 }
+    expect_one_place(200)
+    expect status_of(120) == "reserved" and fund("waiting_count") == 80
+
+    // Promotion frees no place, since the claims stay open.
+    _ = deposit("d2", 1100 * 80)
+    expect fund("waiting_count") == 0
+    expect refusal_in(submit_roof("ann", "OVER", 1)) == "409 limit_reached"
+
+    expect inspect("inspector1", 1, 1, 100, 600).text_at("status") == "paid"
+    expect_one_place(201)
+    expect inspect("inspector2", 2, 1, 100, 599).text_at("status") == "failed"
+    expect_one_place(202)
+    expect status_of(3) == "reserved" and cancel("office", 3).status() == 200
+    expect_one_place(203)
+    expect status_of(203) == "waiting 1" and cancel("ann", 203).status() == 200
+    expect_one_place(204)
+
+    // Nor does closing another contractor's claim.
+    expect submit_roof("bob", "B", 1).int_at("id") == 205 and cancel("bob", 205).status() == 200
+    expect refusal_in(submit_roof("ann", "OVER", 1)) == "409 limit_reached"
+  })
+}
+
+test "claims that race for a contractor's last place don't both get it" {
+  with_server(() => {
+    _ = deposit("d1", 1100 * 100)
+    for n in 1..200 { _ = submit_roof("ann", "H{n}", 1) }
+    replies = tasks.map_index(3, n => submit_roof("ann", "LAST{n}", 1))
+    expect replies.map(reply => Int(reply.status())).sorted() == [201, 409, 409]
   })
 }
 
