@@ -6,9 +6,17 @@ import ./clients { client }
 // Each type has few values, so that generated calls often meet.
 pub type Contractor = ann | bob
 pub type Canceller = ann | bob | office
+pub type Inspector = inspector1 | inspector2
+pub type Viewer = ann | bob | office | inspector1 | inspector2
+pub type Stage = waiting | reserved | paid | failed | cancelled
 pub type Home = Int where 1 <= it <= 2
 pub type Id = Int where 1 <= it <= 5
 pub type RefNumber = Int where 1 <= it <= 4
+pub type After = Int where 0 <= it <= 9
+pub type Limit = Int where 1 <= it <= 4
+
+// The parameters of a list. One that's none isn't sent.
+pub data Query { status: Stage? = none, after: After? = none, limit: Limit? = none }
 
 pub table Part | rate: Int | minimum: Int {
   roof         | 220       | 600
@@ -34,15 +42,24 @@ pub type Call =
   | deposit(RefNumber, Sum)
   | submit(Contractor, Home, Part, Job)
   | cancel(Canceller, Id)
-  | inspect(Id, Job)
+  | inspect(Inspector, Id, Job)
   | fund
   | dwelling(Home)
-  | list(Canceller)
+  | show(Viewer, Id)
+  | list(Viewer, Query)
 
 // Between them, these show all that the server has.
-pub const reads: List<Call> = [:fund, :dwelling(1), :dwelling(2), :list(:office)]
+pub const reads: List<Call> = [:fund, :dwelling(1), :dwelling(2), :list(:office, Query {})]
 
 pub data Answer { status: Int, body: Text }
+
+fn Query.target(self) -> Text {
+  var sent = List<Text>()
+  if @status is some(status) { sent.push("status={status}") }
+  if @after is some(after) { sent.push("after={after}") }
+  if @limit is some(limit) { sent.push("limit={limit}") }
+  if sent.is_empty() { "/claims" } else { "/claims?" + sent.join("&") }
+}
 
 // Makes the call on the real server.
 pub fn send(call: Call) -> Answer? {
@@ -51,10 +68,11 @@ pub fn send(call: Call) -> Answer? {
     :submit(who, home, part, job) =>
       clients.submit(who.name, "H{home}", part.name, job.area, job.r_before, job.r_after)
     :cancel(who, id) => clients.cancel(who.name, id)
-    :inspect(id, job) => clients.inspect("inspector1", id, job.area, job.r_before, job.r_after)
+    :inspect(who, id, job) => clients.inspect(who.name, id, job.area, job.r_before, job.r_after)
     :fund => client("ann").get("/fund")
     :dwelling(home) => client("bob").get("/dwellings/H{home}")
-    :list(who) => client(who.name).get("/claims")
+    :show(who, id) => client(who.name).get("/claims/{id}")
+    :list(who, query) => client(who.name).get(query.target())
   }
 
   // With no reply or a 5xx, the caller can't tell what happened.
@@ -73,7 +91,7 @@ data Entry {
   amount: Int,
   status: Text = "waiting",
   payout: Int = 0,
-  measured: Job? = none,
+  inspected: (Inspector, Job)? = none,
 }
 
 pub type Model { deposits: Map<Int, Int> = Map(), entries: List<Entry> = [] }
@@ -90,7 +108,11 @@ fn refused(status: Int, word: Str) -> Answer {
 }
 
 fn Entry.is_open(self) -> Bool { @status == "waiting" or @status == "reserved" }
-fn Entry.is_seen_by(self, who: Canceller) -> Bool { who is :office or @contractor == who.name }
+
+fn Model.shows(self, who: Str, id: Int) -> Bool {
+  id <= @entries.size
+    and (["office", "inspector1", "inspector2"].has(who) or @entries[id - 1].contractor == who)
+}
 
 fn Model.deposited(self) -> Int { @deposits.values().sum() }
 fn Model.paid(self) -> Int { @entries.sum(e => e.payout) }
@@ -132,8 +154,8 @@ fn Model.claim_json(self, id: Int) -> Text {
   e = @entries[id - 1]
   place = @entries[..id].count(other => other.status == "waiting")
   position = if e.status == "waiting" { "{place}" } else { "null" }
-  inspection = if e.measured is some(job) {
-    `{"inspector":"inspector1",` + job_json(job) + "}"
+  inspection = if e.inspected is some((who, job)) {
+    "\{\"inspector\":\"{who}\",{job_json(job)}}"
   } else {
     "null"
   }
@@ -150,7 +172,7 @@ pub fn Model.answer(edit self, call: Call) -> Answer {
     :deposit(ref, sum) => @deposit(ref, sum.cents)
     :submit(who, home, part, job) => @submit(who.name, home, part, job)
     :cancel(who, id) => @cancel(who, id)
-    :inspect(id, job) => @inspect(id, job)
+    :inspect(who, id, job) => @inspect(who, id, job)
     :fund => {
       body = json.object()
         .put("deposited", @deposited())
@@ -169,15 +191,26 @@ pub fn Model.answer(edit self, call: Call) -> Answer {
         .put("room", @room_at(home))
       Answer { status: 200, body: body.finish() }
     }
-    :list(who) => {
-      var listed = List<Text>()
-      for at, e in @entries {
-        if e.is_seen_by(who) { listed.push(@claim_json(at + 1)) }
-      }
-
-      Answer { status: 200, body: `{"claims":[` + listed.join(",") + `],"next":null}` }
+    :show(who, id) => if @shows(who.name, id) {
+      Answer { status: 200, body: @claim_json(id) }
+    } else {
+      refused(404, "not_found")
     }
+    :list(who, query) => @list(who, query)
   }
+}
+
+fn Model.list(self, who: Viewer, query: Query) -> Answer {
+  var matching = List<Int>()
+  for id in (query.after else 0) + 1..=@entries.size {
+    has_status = query.status.map(status => status.name == @entries[id - 1].status) else true
+    if has_status and @shows(who.name, id) { matching.push(id) }
+  }
+
+  limit: Int = query.limit else 50
+  listed = matching.first_items(limit).map(id => @claim_json(id)).join(",")
+  next = if matching.size > limit { "{matching[limit - 1]}" } else { "null" }
+  Answer { status: 200, body: "\{\"claims\":[{listed}],\"next\":{next}}" }
 }
 
 fn Model.deposit(edit self, ref: Int, cents: Int) -> Answer {
@@ -205,20 +238,20 @@ fn Model.submit(edit self, contractor: Str, home: Int, part: Part, job: Job) -> 
 }
 
 fn Model.cancel(edit self, who: Canceller, id: Int) -> Answer {
-  if id > @entries.size or not @entries[id - 1].is_seen_by(who) { return refused(404, "not_found") }
+  if not @shows(who.name, id) { return refused(404, "not_found") }
   if not @entries[id - 1].is_open() { return refused(409, "wrong_state") }
   @entries[id - 1].status = "cancelled"
   @promote()
   Answer { status: 200, body: @claim_json(id) }
 }
 
-fn Model.inspect(edit self, id: Int, job: Job) -> Answer {
+fn Model.inspect(edit self, who: Inspector, id: Int, job: Job) -> Answer {
   if id > @entries.size { return refused(404, "not_found") }
   edit e = @entries[id - 1]
   if e.status != "reserved" { return refused(409, "wrong_state") }
   e.payout = min(e.amount, quote(e.part, job))
   e.status = if e.payout > 0 { "paid" } else { "failed" }
-  e.measured = job
+  e.inspected = (who, job)
   @promote()
   Answer { status: 200, body: @claim_json(id) }
 }

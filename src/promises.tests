@@ -3,7 +3,7 @@ import concurrency_check
 import tasks
 import server/scenarios { kill, power_loss, start }
 import ./clients { with_server }
-import ./model { Call, Model, reads, send }
+import ./model { Call, Limit, Model, Query, Stage, Viewer, reads, send }
 
 with scenarios
 
@@ -26,11 +26,63 @@ const busy_office: List<Call> = [
   :submit(:bob, 1, :floor, :thin),
 ]
 
-test "P4: replies agree with the model" (starts_busy: Bool, calls: Calls) {
+// Leaves nine claims, with every status among them, and with Ann's and Bob's ids mixed.
+const varied_office: List<Call> = [
+  :deposit(1, :modest),
+  :submit(:ann, 1, :roof, :small),
+  :submit(:bob, 2, :roof, :small),
+  :submit(:ann, 1, :wall, :small),
+  :submit(:bob, 2, :wall, :small),
+  :submit(:ann, 1, :floor, :small),
+  :inspect(:inspector1, 1, :small),
+  :inspect(:inspector2, 2, :odd),
+  :inspect(:inspector2, 3, :thin),
+  :cancel(:office, 4),
+  :submit(:bob, 2, :floor, :thin),
+  :submit(:ann, 2, :wall, :large),
+  :cancel(:ann, 5),
+  :submit(:bob, 1, :wall, :small),
+  :submit(:ann, 1, :floor, :odd),
+]
+
+type Start = empty | busy | varied
+
+test "P4: replies agree with the model" (start_at: Start, calls: Calls) {
   with_server(() => {
     var model = Model.new()
-    if starts_busy { play(edit model, busy_office) }
+    match start_at {
+      :empty => {}
+      :busy => play(edit model, busy_office)
+      :varied => play(edit model, varied_office)
+    }
+
     play(edit model, calls)
+    for who in Viewer.all {
+      for id in 1..=5 { expect send(:show(who, id)) == model.answer(:show(who, id)) }
+    }
+  })
+}
+
+// Generated queries are too few to hit each edge of a page, so this tries them all on one office.
+test "P4: every list agrees with the model, for each viewer, status, after and limit" {
+  with_server(() => {
+    var model = Model.new()
+    play(edit model, varied_office)
+    for status in Stage.all {
+      expect clients.client("office").get("/claims?status={status}").int_at("claims.size") > 0
+    }
+
+    who = each(Viewer.all)
+    statuses: List<Stage?> = [none, :waiting, :reserved, :paid, :failed, :cancelled]
+    limits: List<Limit?> = [none, 1, 2, 3, 4]
+    for status in statuses {
+      for limit in limits {
+        for after in 0..=9 {
+          call = Call.list(who, Query { status, after, limit })
+          expect send(call) == model.answer(call)
+        }
+      }
+    }
   })
 }
 
@@ -64,9 +116,9 @@ fn race_after(first: [Call], calls: [Call]) -> List<Int> {
 test "P5: of the inspections and cancellations that race for a claim, exactly one succeeds" {
   with_server(() => {
     calls: List<Call> = [
-      :inspect(1, :small),
+      :inspect(:inspector1, 1, :small),
       :cancel(:ann, 1),
-      :inspect(1, :thin),
+      :inspect(:inspector2, 1, :thin),
       :cancel(:office, 1),
     ]
     expect race_after(busy_office, calls).sorted() == [200, 409, 409, 409]
@@ -109,7 +161,7 @@ test "P6: whatever fails, a change is there in full or wasn't acknowledged" {
     call = each(
       Call.deposit(2, :modest),
       Call.cancel(:ann, 1),
-      Call.inspect(1, :small),
+      Call.inspect(:inspector1, 1, :small),
       Call.submit(:ann, 2, :wall, :small),
     )
     var after = copy before
@@ -120,7 +172,8 @@ test "P6: whatever fails, a change is there in full or wasn't acknowledged" {
     power_loss()
     start([])
 
-    is_absent = answer is none and send(:list(:office)) == before.answer(:list(:office))
+    is_absent =
+      answer is none and send(:list(:office, Query {})) == before.answer(:list(:office, Query {}))
     var model = if is_absent { before } else { after }
     model.expect_on_server()
     play(edit model, [:submit(:bob, 2, :floor, :small)])  // This gets the next id.
