@@ -3,7 +3,7 @@ import json
 import server/scenarios { Reply, TestClient, as_user }
 import ./main
 
-const names: List<Text> = ["office", "ann", "bob", "inspector1", "inspector2"]
+const names: List<Text> = ["office", "ann", "bob", "cy", "inspector1", "inspector2"]
 
 pub fn token_of(name: Str) -> Text { "{name}-0123456789abcdef" }
 

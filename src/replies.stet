@@ -86,6 +86,14 @@ pub data PageReply { claims: List<ClaimReply>, next: Int? }
 pub PageReply is Json { writes_null = true }
 
 pub fn of_page(state: State, viewer: Str, filter: Filter) -> PageReply {
+  claim succeeds
+  claim if succeeds { result.claims.size <= filter.limit }
+  claim if succeeds {
+    every shown in result.claims { state.may_list(viewer, filter, shown.id) }
+  }
+
+  claim if succeeds and result.next is some(last) { result.claims.last()?.id == last }
+
   ids = state.ids_for(viewer, filter)
   listed = ids.first_items(filter.limit)
   PageReply {

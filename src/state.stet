@@ -1,11 +1,15 @@
 // The stored data, the changes that can be made to it, and the rules that every change has to
 // follow. Each change is synced to disk before its response is sent.
+part privacy
+
+import error
 import server/saved_state { Tx }
 import server/store
 import ./callers { role_of }
 import ./claims { Claim, ClaimIndexes, Filter, Inspection, Status, Terms, may_see }
 import ./rebate { Element }
 import ./refusal { Refusal }
+import ./replies { ClaimReply }
 import ./totals { Dwelling, Fund }
 import ./values { DepositAmount, DwellingRef, Measurements, Ref }
 
@@ -40,8 +44,22 @@ pub fn State.claim_for(self, viewer: Str, id: Int) -> Claim {
   fail Refusal.not_found.error()
 }
 
+// R11, and the filter's status. The store's claims don't say what `after` does to a walk through an
+// index, so where a page starts and ends is only tested.
+pub spec fn State.may_list(self, viewer: Str, filter: Filter, id: Int) -> Bool {
+  @claims.row(id) is some(row)
+    and (viewer == row.terms.contractor or viewer == "office" or viewer.starts_with("inspector"))
+    and (filter.status is none or filter.status == row.status)
+}
+
 // Returns the ids of the claims on a page of the viewer's list, and one more if there is one.
 pub fn State.ids_for(self, viewer: Str, filter: Filter) -> List<Int> {
+  claim result.size <= filter.limit + 1
+  claim every id in result { @may_list(viewer, filter, id) }
+  claim every i in 0..result.size {
+    every j in i + 1..result.size { result[i] < result[j] }
+  }
+
   (after, most) = (filter.after, filter.limit + 1)
   match (role_of(viewer), filter.status) {
     (:contractor, none) =>
