@@ -2,15 +2,18 @@
 """Fills the built program to each of SPEC.md's limits, and kills it when it's full."""
 import json
 import os
+import shutil
 import socket
 import subprocess
 import time
 from concurrent.futures import ThreadPoolExecutor
-from contextlib import contextmanager
+from contextlib import contextmanager, suppress
+from select import select
 
 PORT = int(os.environ["PORT"])
 CONTRACTORS = [f"contractor{n}" for n in range(501)]
 LIMIT_REACHED = (409, {"error": "limit_reached"})
+DEPOSIT_FOR_ALL_BUT_ONE = ("office", "POST /deposits", {"ref": "all", "amount": 109_999_999})
 
 
 def token(name):
@@ -37,12 +40,15 @@ class Connection:
         self.socket = socket.create_connection(("127.0.0.1", PORT), timeout=60)
         self.replies = self.socket.makefile("rb")
 
-    def call(self, name, route, body=None):
+    def send(self, name, route, body=None):
         sent = "" if body is None else json.dumps(body)
         self.socket.sendall(
             f"{route} HTTP/1.1\r\nhost: 127.0.0.1\r\nauthorization: Bearer {token(name)}\r\n"
             f"content-length: {len(sent)}\r\n\r\n{sent}".encode()
         )
+
+    def call(self, name, route, body=None):
+        self.send(name, route, body)
         status = int(self.replies.readline().split()[1])
         headers = dict(line.lower().split(b":", 1) for line in iter(self.replies.readline, b"\r\n"))
         return status, json.loads(self.replies.read(int(headers[b"content-length"])))
@@ -67,9 +73,34 @@ def repeat(count, action, callers=50):
         list(pool.map(share, range(callers)))
 
 
+def bytes_written(folder):
+    total = 0
+    for entry in os.scandir(folder):
+        with suppress(FileNotFoundError):  # The store may rename a file at any time.
+            total += entry.stat().st_size
+    return total
+
+
 def roof(n):
     """A claim for 1,100 cents, on a dwelling with the longest reference."""
     return {"dwelling": f"{n:032}", "element": "roof", "area": 1, "r_before": 100, "r_after": 600}
+
+
+def a_kill_leaves_all_of_a_promotion_or_none(folder):
+    """P6, for 99,999 claims at once. The program is killed as soon as it starts to save them."""
+    with server(folder):
+        written = bytes_written(folder)
+        connection = Connection()
+        connection.send(*DEPOSIT_FOR_ALL_BUT_ONE)
+        while bytes_written(folder) < written + 100_000 and not select([connection.socket], [], [], 0.001)[0]:
+            pass
+        is_answered = bool(select([connection.socket], [], [], 0)[0])
+
+    with server(folder):
+        fund = call("office", "GET /fund")[1]
+        found = (fund["deposited"], fund["reserved"], fund["waiting_count"])
+        print("after the kill:", found, is_answered)
+        assert found == (109_999_999, 109_998_900, 1) or (found == (0, 0, 100_000) and not is_answered)
 
 
 def one_deposit_reserves_the_longest_waiting_list():
@@ -82,7 +113,12 @@ def one_deposit_reserves_the_longest_waiting_list():
         page = call("office", "GET /claims?status=waiting&after=99799&limit=200")[1]
         assert [claim["position"] for claim in page["claims"]] == list(range(99_800, 100_000))
         assert page["next"] == 99_999
-        assert call("office", "POST /deposits", {"ref": "all", "amount": 109_999_999})[0] == 201
+
+    shutil.copytree("claims", "killed")
+    a_kill_leaves_all_of_a_promotion_or_none("killed")
+
+    with server("claims"):
+        assert call(*DEPOSIT_FOR_ALL_BUT_ONE)[0] == 201
 
     with server("claims"):
         fund = call("office", "GET /fund")[1]
