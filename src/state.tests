@@ -150,3 +150,14 @@ test "a change is refused if its caller's role doesn't allow it" {
   expect broken_by("ann", state => state.inspect("ann", 2, work)) == rule
   expect broken_by("inspector1", state => state.cancel("inspector1", 2)) == rule
 }
+
+test "a change can't be made in someone else's name" {
+  rule = "a caller does only what their role allows"
+  expect broken_by("inspector1", state => state.inspect("inspector1", 2, work)) == ""
+  for caller in ["ann", "office", "inspector2"] {
+    expect broken_by(caller, state => state.inspect("inspector1", 2, work)) == rule
+  }
+
+  expect broken_by("ann", state => state.cancel("ann", 2)) == ""
+  expect broken_by("bob", state => state.cancel("ann", 2)) == rule
+}
