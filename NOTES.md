@@ -15,13 +15,14 @@
 
 ## Rules that must always hold
 1. The office never promises or pays more money than was deposited, and no cent goes missing.
-2. No dwelling gets more than its lifetime cap, or is paid twice for one element.
+2. No dwelling gets more than its lifetime cap, or is paid twice for one element. A claim starts out
+   open, with the quote of R1 and the amount of R4.
 3. Nobody jumps the waiting list, and nobody is kept waiting at its head when the money is there.
 4. A contractor is paid what the measured work earns, up to the amount reserved, and only once. A
    claim that's paid, failed or cancelled never changes.
 5. A deposit counts once, however often it's sent.
 6. Only the office deposits and only inspectors inspect. A contractor can't see or cancel another's
-   claim.
+   claim, and learns of it only through ids, totals, positions, promotions and R4's refusals.
 7. A change that was acknowledged is never lost, and none is ever half done.
 
 ## Other rules

@@ -14,29 +14,38 @@ Use long random tokens for real callers. While it runs:
     curl 127.0.0.1:8080/claims/1/inspection -H 'authorization: Bearer [REDACTED]' -d '{"area":91,"r_before":137,"r_after":610}'
     curl 127.0.0.1:8080/fund -H 'authorization: Bearer [REDACTED]'
 
-With 100,000 claims, a call takes a few milliseconds. One that reserves all of them at once takes about 2 seconds, and other writes wait for it.
+With 100,000 claims, a call takes a few milliseconds. One that reserves all of them at once takes 2 to 4 seconds, and other writes wait for it.
 
 ## What's proved
-- The quote follows R1, and the award, promotion and settlement functions keep P1, P2 and P3.
+**The arithmetic.** The quote follows R1, and the award, promotion and settlement functions keep P1, P2 and P3.
+
+**Of every change, whichever route makes it:**
 - The fund never pays and reserves more than was deposited, and no dwelling is paid and holds more than 500,000 cents.
-- Every change keeps the totals of the fund, and of each dwelling, equal to the sums of their deposits and claims.
+- The totals of the fund, and of each dwelling, stay equal to the sums of their deposits and claims.
+- A new claim gets the next id, and starts as waiting or reserved. Its quote follows R1, and its amount is the lesser of that and its dwelling's room. Its element had no open or paid claim.
+- Nobody jumps the waiting list: a claim is reserved only if no earlier one is left waiting. The first waiting claim always needs more than is available. Both hold however long the list is.
 - A saved payout is the lesser of the claim's amount and the quote for its saved measurements.
 - A saved deposit never changes. Nor does a claim's amount, or anything about a claim that's paid, failed or cancelled. No deposit or claim is deleted.
-- Looking up a claim by its id succeeds just for the office, an inspector or that claim's contractor.
 
-These proofs are about the calls that finish, and take the store's library on trust.
+**Of the functions that the routes call:**
+- A deposit, a claim, an inspection or a cancellation is accepted exactly when R10, R4, R7 or R8 allows it, within the spec's limits, and saves what it was given. A repeated deposit changes nothing. All that a call can do to any other claim is to reserve it, if it was waiting.
+- Looking up a claim by its id succeeds just for the office, an inspector or that claim's contractor.
+- What a contractor gets by looking up an id doesn't depend on anyone else's claim, apart from `position`. Cancelling another's claim is refused just as if it didn't exist.
+- A list has only claims that its caller may see and that have the status asked for, and no more than `limit`.
+
+**Where the proofs stop.** They're about the calls that finish, and take the store's library on trust. The last group starts after sign-in, the role check and the reading of the request, so it trusts each route to pass on the real caller and what was sent. It doesn't say which error a refusal gets, or anything about timing.
 
 ## What's checked on every change
 A change that broke one of these would be refused, and would save nothing.
-- Nobody jumps the waiting list, and the first waiting claim needs more than is available.
-- An element of a dwelling has at most one open or paid claim.
-- Only the office deposits, only contractors claim and only inspectors inspect. Only a claim's contractor or the office cancels it.
+- Only the office deposits, and only contractors claim, each in their own name. Only an inspector inspects, and the name that's saved is theirs. Only a claim's contractor or the office cancels it.
 - No total goes below 0.
 
 ## What's only tested
-- That routes pass on what was sent and reply with what was saved. That includes sign-in, lists, positions, a repeated deposit and the order of refusals. Generated calls are compared with a plain model (P4).
-- Callers acting at once (P5), and kills, power losses and disk faults (P6).
-- The limits. test/limits.py fills the built program to those on deposits and claims.
+- That routes pass on what was sent and reply with what was saved. That includes sign-in, positions, where a page starts and ends, that it leaves no claim out, and the order of refusals. Generated calls by every role are compared with a plain model (P4).
+- That no other reply tells a contractor more than R11 allows. Scenes are played in two worlds, which differ in whose a claim is, its figures, its inspection or how it ended, and another contractor has to get the same replies from every route.
+- Callers acting at once (P5).
+- Kills, power losses and disk faults (P6), including during a promotion of 70 claims.
+- The limits at their real size. test/limits.py fills the built program to those on deposits and claims, and kills it while it reserves 99,999 claims.
 
 ## Where things are
-In src/, rebate.stet has the arithmetic, and totals.stet and claims.stet have the stored records. state.stet has the changes, and the rules that each must pass. routes.stet, callers.stet, input.stet, replies.stet and refusal.stet are the HTTP side.
+In src/, rebate.stet has the arithmetic, and totals.stet and claims.stet have the stored records. state.stet has the changes, and the rules that each must pass, and privacy.stet proves what a contractor can't learn. routes.stet, callers.stet, input.stet, replies.stet and refusal.stet are the HTTP side. proofs/found/ has the proofs that took a long search, which `stet prove` writes.

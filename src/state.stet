@@ -256,7 +256,7 @@ fn State.settle_totals(edit self, was: Claim, payout: Size) {
   @dwellings.put(was.terms.dwelling, totals)
 }
 
-// R6.
+// R6. It reserves a front part of the whole list, and stops only at a claim that doesn't fit.
 fn State.promote(edit self) {
   claim @only_reserves_since(old self)
   claim @nobody_jumped_since(old self)
@@ -274,6 +274,8 @@ fn State.promote(edit self) {
     for at in 0..promoted.count {
       invariant @fund.available() == amounts[at..promoted.count].sum() + promoted.left
       invariant @only_reserves_since(old self)
+
+      // The list has lost just the claims of this batch so far, and the rest are untouched.
       invariant every id: Int {
         @is_waiting(id) == (start.is_waiting(id) and (at == 0 or batch[at - 1].0 < id))
       }
@@ -289,6 +291,7 @@ fn State.promote(edit self) {
     }
 
     if promoted.count < promotion_batch {
+      // Either the list is empty, or the claim that didn't fit is now its head.
       prove if promoted.count == batch.size {
         every id: Int { not @is_waiting(id) }
       }
