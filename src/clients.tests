@@ -8,7 +8,10 @@ const names: List<Text> = ["office", "ann", "bob", "cy", "inspector1", "inspecto
 pub fn token_of(name: Str) -> Text { "{name}-0123456789abcdef" }
 
 pub fn with_server(scene: fn()) {
-  tokens = names.map(name => "{name}:{token_of(name)}").join(",")
+  with_tokens(names.map(name => "{name}:{token_of(name)}").join(","), scene)
+}
+
+pub fn with_tokens(tokens: Str, scene: fn()) {
   scenarios.run(main.main, settings: ["TOKENS={tokens}"], scene)
 }
 
