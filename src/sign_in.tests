@@ -18,3 +18,26 @@ test "a contractor whose name begins with `office:` can't sign in as the office"
     expect refusal_in(deposit_with("north:0123456789abcdef")) == "401 unauthorized"
   })
 }
+
+// SPEC.md's characters for a token, and the others that an entry of TOKENS can have.
+const allowed = "abcdefghijklmnopqrstuvwxyzABCDEFGHIJKLMNOPQRSTUVWXYZ0123456789-"
+const others = "!#$%&'()*+./:;<=>?@[\\]^_`\{|}~é"
+
+test "a listed token signs in just if it's 16 or more letters, digits and hyphens" {
+  var cases = List<(Text, Bool)>()  // a token, and whether it signs in
+  for size in 1..=70 { cases.push(("s".repeat(size), size >= 16)) }
+  for (chars, signs_in) in [(allowed, true), (others, false)] {
+    for char in chars.chars {
+      for token in ["{char}0123456789abcdef", "01234567{char}89abcdef", "0123456789abcdef{char}"] {
+        cases.push((token, signs_in))
+      }
+    }
+  }
+
+  with_tokens(cases.map(((token, _)) => "ann:{token}").join(","), () => {
+    for (token, signs_in) in cases {
+      reply = anonymous().with_header("authorization", "Bearer {token}").get("/fund")
+      expect (token, reply.status()) == (token, if signs_in { 200 } else { 401 })
+    }
+  })
+}
