@@ -4,8 +4,11 @@
 - **Does the limit of 4,096 bytes cover a body that the route ignores?** We take it that it does, so
   a cancel or a GET with a longer body gets `too_large`.
 - **Is HEAD a wrong method?** The table of routes doesn't list it, so it gets 405.
-- **What if TOKENS lists a token of the wrong form?** It's accepted as listed, and the log warns of
-  one that's under 16 bytes. The server won't start if a name in the list has a quote.
+- **Should the server refuse to start if TOKENS lists a malformed token?** It starts, and that token
+  gets `unauthorized`. The log warns only of one that's under 16 bytes.
+- **Which names may TOKENS list?** A name ends at the first colon, so a caller whose name has one
+  can't sign in. The server won't start if a name has a double quote, a control character or spaces
+  around it, or is over 255 bytes.
 - **Should a write with a good token, a cookie and another site's `Origin` go through?** SPEC.md
   implies so, but the server library takes it for a forgery, and it gets `unauthorized`. A browser
   can't send one, as the service allows no calls from other sites' pages.

@@ -6,5 +6,7 @@ limits src/main.stet
   // The store reads this only if an operator sets it, to compare the data with its last backup.
   may read $BACKUP_SENT
   may edit ($DATA or data)
+  // Sign-in reads a token's text, to check its form.
+  only src/callers may use credentials.any_credential_text
   // A change that called this would escape the proofs of `State.rules`.
   nobody may use saved_state.Tx.skip_proof

@@ -1,7 +1,21 @@
 // Who is calling, and which roles may use a route.
+import server/auth
+import server/config
+import server/credentials
 import server/http { SignedIn }
 import server/verbs
 import ./refusal { Refusal }
+
+// TOKENS can list a token of any form, but a malformed one signs nobody in.
+pub fn sign_in(request: http.SignInRequest, tokens: config.Tokens) -> auth.SignIn<Text> {
+  token = request.bearer() else return :unknown
+  if not is_token(credentials.any_credential_text(token)) { return :unknown }
+  auth.by_token(token, tokens)
+}
+
+fn is_token(sent: Str) -> Bool {
+  sent.size >= 16 and sent.bytes.all(b => b.is_letter() or b.is_digit() or b == '-')
+}
 
 pub type Role = office | inspector | contractor
 

@@ -3,10 +3,10 @@
 import cores
 import settings
 import system
-import server/auth
 import server/config
 import server/http { Response }
 import server/saved_state
+import ./callers
 import ./input
 import ./refusal { Refusal }
 import ./routes
@@ -62,7 +62,7 @@ fn main() {
         host,
         port,
         http_config,
-        request => auth.by_token(request.bearer(), tokens),
+        request => callers.sign_in(request, tokens),
         refusal.respond,
         routes.add_routes,
         store: database.upkeep(),
