@@ -1,6 +1,6 @@
 // Who is signed in, and what everyone else is told.
 import server/scenarios { Reply, anonymous }
-import ./clients { refusal_in, with_tokens }
+import ./clients { client, refusal_in, with_server, with_tokens }
 
 with scenarios
 
@@ -39,5 +39,23 @@ test "a listed token signs in just if it's 16 or more letters, digits and hyphen
       reply = anonymous().with_header("authorization", "Bearer {token}").get("/fund")
       expect (token, reply.status()) == (token, if signs_in { 200 } else { 401 })
     }
+  })
+}
+
+test "a caller behind a proxy gets 401 for a wrong token, however often it's tried" {
+  with_server(() => {
+    stranger = anonymous().with_header("x-forwarded-for", "8.8.8.8")
+    for guess in 0..70 {
+      reply = stranger.with_header("authorization", "Bearer {guess}").get("/fund")
+      expect refusal_in(reply) == "401 unauthorized"
+    }
+  })
+}
+
+test "a caller who uses a host's name and port gets the spec's 401 and 404" {
+  with_server(() => {
+    host = "rebates.example.org:8443"
+    expect refusal_in(anonymous().with_header("host", host).get("/fund")) == "401 unauthorized"
+    expect refusal_in(client("ann").with_header("host", host).get("/nowhere")) == "404 not_found"
   })
 }
