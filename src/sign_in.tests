@@ -1,6 +1,6 @@
 // Who is signed in, and what everyone else is told.
-import server/scenarios { Reply, anonymous }
-import ./clients { client, refusal_in, with_server, with_tokens }
+import server/scenarios { Reply, TestClient, anonymous }
+import ./clients { client, refusal_in, token_of, with_server, with_tokens }
 
 with scenarios
 
@@ -57,5 +57,61 @@ test "a caller who uses a host's name and port gets the spec's 401 and 404" {
     host = "rebates.example.org:8443"
     expect refusal_in(anonymous().with_header("host", host).get("/fund")) == "401 unauthorized"
     expect refusal_in(client("ann").with_header("host", host).get("/nowhere")) == "404 not_found"
+  })
+}
+
+// Every route, an unknown path and a wrong method, and the status that each role gets for it if
+// there's no body and no claim.
+table Probe    | method: Str | path: Str              | office: u16 | contractor: u16 | inspector: u16 {
+  deposit      | "POST"      | "/deposits"            | 400         | 403             | 403
+  fund         | "GET"       | "/fund"                | 200         | 200             | 200
+  submit       | "POST"      | "/claims"              | 403         | 400             | 403
+  list         | "GET"       | "/claims"              | 200         | 200             | 200
+  show         | "GET"       | "/claims/1"            | 404         | 404             | 404
+  cancel       | "POST"      | "/claims/1/cancel"     | 404         | 404             | 403
+  inspect      | "POST"      | "/claims/1/inspection" | 403         | 403             | 400
+  dwelling     | "GET"       | "/dwellings/H1"        | 200         | 200             | 200
+  no_path      | "GET"       | "/nowhere"             | 404         | 404             | 404
+  wrong_method | "PUT"       | "/fund"                | 405         | 405             | 405
+}
+
+fn expect_spec_statuses(headers: List<(Text, Text)>) {
+  for probe in Probe.all {
+    cases: List<(Text?, u16)> = [
+      (none, 401),
+      ("short", 401),
+      (token_of("nobody"), 401),
+      (token_of("office"), probe.office),
+      (token_of("ann"), probe.contractor),
+      (token_of("inspector1"), probe.inspector),
+    ]
+
+    for (token, status) in cases {
+      var caller = TestClient { headers }
+      if token is some(sent) {
+        caller = caller.with_header("authorization", "Bearer {sent}")
+      }
+
+      expect caller.call(probe.method, probe.path, "").status() == status
+    }
+  }
+}
+
+test "each route answers by the caller's token, whatever way the call came" {
+  with_server(() => {
+    // An Origin together with a cookie is an open question in NOTES.md.
+    (name, value) = each(
+      ("accept", "*/*"),
+      ("x-forwarded-for", "8.8.8.8"),
+      ("x-forwarded-for", "2001:4860::1, 10.0.0.1"),
+      ("forwarded", "for=8.8.8.8"),
+      ("origin", "https://example.com"),
+      ("sec-fetch-site", "cross-site"),
+      ("cookie", "a=b"),
+    )
+
+    for host in ["127.0.0.1", "localhost", "[::1]", "rebates.example.org"] {
+      for port in ["", ":8443"] { expect_spec_statuses([("host", host + port), (name, value)]) }
+    }
   })
 }
