@@ -33,6 +33,7 @@
 - `-0` is the number 0, and `after` and `limit` may have leading zeros. A body that begins with a
   byte-order mark gets `bad_json`.
 - A path is matched after percent-decoding. A final or doubled slash gets `not_found`.
+- Any `Host` is served, unless the operator lists some in HOSTS. Wrong tokens are never slowed down.
 - A 405 has an `allow` header.
 - A failure that SPEC.md has no word for keeps the server library's status and word, in the usual
   error body. Examples are a full disk (507), overload (503) and a path over 4,096 bytes (414). After

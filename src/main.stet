@@ -51,7 +51,13 @@ fn main() {
   system.private_file_modes()  // so that this machine's other users can't read what it saves
   port = settings.port("PORT") else 8080
   tokens = config.tokens_from_env("TOKENS")
-  http_config = http.Config { max_body: input.max_body }
+  http_config = http.Config {
+    max_body: input.max_body,
+    // Every call needs a token, so a page that points its own name here can only get 401.
+    any_host: http.any_host(),
+    // The library only limits guesses at tokens under 16 bytes, and those never sign in.
+    unlimited_guesses: http.allow_unlimited_guesses(),
+  }
 
   // Check the settings first, since opening the data may upgrade it, and that can't be undone.
   http_config.validate(host)
