@@ -29,6 +29,7 @@ With 100,000 claims, a call takes a few milliseconds. One that reserves all of t
 
 **Of the functions that the routes call:**
 - A deposit, a claim, an inspection or a cancellation is accepted exactly when R10, R4, R7 or R8 allows it, within the spec's limits, and saves what it was given. A repeated deposit changes nothing. All that a call can do to any other claim is to reserve it, if it was waiting.
+- Only a new deposit adds to `deposited`, and by just its amount. An accepted claim is always a new one.
 - Looking up a claim by its id succeeds just for the office, an inspector or that claim's contractor.
 - What a contractor gets by looking up an id doesn't depend on anyone else's claim, apart from `position`. Cancelling another's claim is refused just as if it didn't exist.
 - A list has only claims that its caller may see and that have the status asked for, and no more than `limit`.

@@ -149,6 +149,7 @@ pub fn State.deposit(edit self, ref: Ref, amount: DepositAmount) -> Deposited {
   }
 
   claim if succeeds and result is :repeated { identical(self, old self) }
+  claim if succeeds and result is :added { @fund.deposited == old @fund.deposited + amount }
   claim @only_reserves_since(old self)
 
   if @deposits.get(ref) is some(known) {
@@ -184,9 +185,12 @@ pub fn State.submit(
       and row.terms.work == work
   }
 
+  claim if succeeds { old @claims.row(result) is none }
   claim if succeeds {
     every other: Int { other == result or @at_most_reserves(old self, other) }
   }
+
+  claim @fund.deposited == old @fund.deposited
 
   var totals = @dwelling(dwelling)
   quote = rebate.quote(element, work)
@@ -218,6 +222,7 @@ pub fn State.inspect(edit self, inspector: Str, id: Int, measured: Measurements)
   }
 
   claim every other: Int { other == id or @at_most_reserves(old self, other) }
+  claim @fund.deposited == old @fund.deposited
 
   row = @claim_for(inspector, id)
   if row.status is not :reserved { fail Refusal.wrong_state.error() }
@@ -237,6 +242,7 @@ pub fn State.cancel(edit self, caller: Str, id: Int) {
       and may_see(caller, was.terms.contractor))
   claim if succeeds { @claims.row(id)?.status == :cancelled }
   claim every other: Int { other == id or @at_most_reserves(old self, other) }
+  claim @fund.deposited == old @fund.deposited
 
   row = @claim_for(caller, id)
   if not row.is_open() { fail Refusal.wrong_state.error() }
@@ -262,6 +268,7 @@ fn State.promote(edit self) {
   claim @nobody_jumped_since(old self)
   claim @head_needs_more()
   claim identical(@deposits, old @deposits)
+  claim @fund.deposited == old @fund.deposited
 
   loop {
     invariant @only_reserves_since(old self)
