@@ -10,8 +10,12 @@
   can't sign in. The server won't start if a name has a double quote, a control character or spaces
   around it, or is over 255 bytes.
 - **Should a write with a good token, a cookie and another site's `Origin` go through?** SPEC.md
-  implies so, but the server library takes it for a forgery, and it gets `unauthorized`. A browser
-  can't send one, as the service allows no calls from other sites' pages.
+  implies so, but the server library takes it for a forgery, and it gets `unauthorized`. It does go
+  through if its content type is JSON, or if HOSTS lists that site. The setting that turns the check
+  off needs server/origins, which isn't part of this kit.
+- **May the server library refuse an odd request ahead of SPEC.md's table?** A path over 4,096 bytes
+  gets 414, where the table would give 401, 404 or 400. A `stet-owner` header that names anyone but
+  the caller gets 412. No valid call needs either, so we've left them.
 - **May the server library go beyond "Reach"?** It reads a few optional variables of its own, such
   as HOSTS, BACKUP_SENT and STET_MEMORY, reads the folder that BACKUP_SENT names if that's set, and
   draws random numbers for its own ids. No rule depends on any of those, so we've left them.
@@ -36,6 +40,6 @@
 - Any `Host` is served, unless the operator lists some in HOSTS. Wrong tokens are never slowed down.
 - A 405 has an `allow` header.
 - A failure that SPEC.md has no word for keeps the server library's status and word, in the usual
-  error body. Examples are a full disk (507), overload (503) and a path over 4,096 bytes (414). After
-  a 5xx, a change may have been saved, so read before you retry.
+  error body. Examples are a full disk (507) and overload (503). After a 5xx, a change may have been
+  saved, so read before you retry.
 - PORT defaults to 8080, and DATA to `data`. The server won't start without TOKENS.

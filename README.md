@@ -7,7 +7,7 @@ An HTTP service that shares out a limited fund for home insulation. The office d
     stet build
     PORT=8080 DATA=data TOKENS=office:[REDACTED],ann:[REDACTED],inspector1:[REDACTED] tmp/main
 
-Use long random tokens for real callers. While it runs:
+A token has to be 16 or more letters, digits and hyphens, or it signs nobody in. Use random ones for real callers. While it runs:
 
     curl 127.0.0.1:8080/deposits -H 'authorization: Bearer [REDACTED]' -d '{"ref":"d1","amount":150000}'
     curl 127.0.0.1:8080/claims -H 'authorization: Bearer [REDACTED]' -d '{"dwelling":"H1","element":"roof","area":100,"r_before":100,"r_after":700}'
@@ -44,6 +44,7 @@ A change that broke one of these would be refused, and would save nothing.
 ## What's only tested
 - That routes pass on what was sent and reply with what was saved. That includes sign-in, positions, where a page starts and ends, that it leaves no claim out, and the order of refusals. Generated calls by every role are compared with a plain model (P4).
 - That no other reply tells a contractor more than R11 allows. Scenes are played in two worlds, which differ in whose a claim is, its figures, its inspection or how it ended, and another contractor has to get the same replies from every route.
+- That just the well-formed tokens in TOKENS sign in, and that each route refuses strangers and the wrong roles, whether it's called directly or through a proxy.
 - Callers acting at once (P5).
 - Kills, power losses and disk faults (P6), including during a promotion of 70 claims.
 - The limits at their real size. test/limits.py fills the built program to those on deposits and claims, and kills it while it reserves 99,999 claims.
