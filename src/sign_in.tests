@@ -99,7 +99,7 @@ fn expect_spec_statuses(headers: List<(Text, Text)>) {
 
 test "each route answers by the caller's token, whatever way the call came" {
   with_server(() => {
-    // An Origin together with a cookie is an open question in NOTES.md.
+    // An Origin together with a cookie has a rule of its own in NOTES.md.
     (name, value) = each(
       ("accept", "*/*"),
       ("x-forwarded-for", "8.8.8.8"),
