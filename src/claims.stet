@@ -2,7 +2,7 @@
 import server/store
 import ./callers { role_of }
 import ./rebate { Amount, Element }
-import ./values { AfterId, DwellingRef, Measurements, PageSize }
+import ./values { AfterId, DwellingRef, Measurements, PageSize, Ref }
 
 pub type Status = waiting | reserved | paid | failed | cancelled
 
@@ -23,9 +23,20 @@ pub data Claim {
   status: Status = :waiting,
   payout: Size = 0,
   inspection: Inspection? = none,
-} where (payout > 0) == (status is :paid), (inspection is not none) == (status is :paid | :failed)
+  payment: Ref? = none,  // the run that took it
+}
+  where (payout > 0) == (status is :paid),
+    (inspection is not none) == (status is :paid | :failed),
+    payment is none or status is :paid
 
 pub fn Claim.is_open(self) -> Bool { @status is :waiting | :reserved }
+
+pub fn Claim.is_due(self) -> Bool { @status is :paid and @payment is none }
+
+// What this claim adds to the fund's `sent`, and to its run.
+pub fn Claim.sent(self) -> Int {
+  if @payment is none { 0 } else { @payout }
+}
 
 // What this claim adds to the fund's `reserved`.
 pub fn Claim.reserved(self) -> Int {
@@ -55,15 +66,17 @@ pub fn Claim.is_paid_what_it_earned(self) -> Bool {
 pub fn Claim.may_become(self, next: Claim) -> Bool {
   next.terms == @terms and match @status {
     :waiting => next.status is :reserved | :cancelled
-    :reserved => next.status is :paid | :failed | :cancelled
-    :paid | :failed | :cancelled => false
+    :reserved => next.status is :paid | :failed | :cancelled and next.payment is none
+    :paid => @is_due() and next == Claim { ..self, payment: next.payment }
+    :failed | :cancelled => false
   }
 }
 
 // Whether this caller may be the one whose call leaves the claim as it now is.
-pub fn Claim.may_be_saved_by(self, caller: Str, is_new: Bool) -> Bool {
+pub fn Claim.may_be_saved_by(self, caller: Str, old_row: Claim?) -> Bool {
   role = role_of(caller)
-  if is_new { return role is :contractor and caller == @terms.contractor }
+  was = old_row else return role is :contractor and caller == @terms.contractor
+  if not was.is_open() { return role is :office }
   match @status {
     :waiting | :reserved => true  // Anyone's call may free the money for it.
     :paid | :failed => role is :inspector and @inspection?.inspector == caller
@@ -81,12 +94,20 @@ pub fn may_see(viewer: Str, contractor: Str) -> Bool {
 // Which claims a caller wants listed.
 pub data Filter { status: Status? = none, after: AfterId = 0, limit: PageSize = 50 }
 
+// The key that due claims have in an index by payment run. No ref is empty.
+pub const no_run = ""
+
+// The key of the line that this claim is part of, once a run has taken it.
+pub fn Claim.line_key(self) -> (Text, Text) { (@payment else no_run, @terms.contractor) }
+
 pub data ClaimIndexes {
   status: store.Index<Text>,
   contractor: store.Index<Text>,
   contractor_and_status: store.Index<(Text, Text)>,
   // The open or paid claim for an element of a dwelling. The store refuses a second one.
   dwelling_and_element: store.Index<(Text, Text)>,
+  // Paid claims only.
+  payment: store.Index<Text>,
 }
 
 pub ClaimIndexes is store.Indexes<Int, Claim> {
@@ -97,5 +118,7 @@ pub ClaimIndexes is store.Indexes<Int, Claim> {
     if row.status is :waiting | :reserved | :paid {
       @dwelling_and_element.add_unique((row.terms.dwelling, row.terms.element.name))
     }
+
+    if row.status is :paid { @payment.add(row.payment else no_run) }
   }
 }

@@ -52,6 +52,16 @@ pub fn inspect(name: Str, id: Int, area: Int, r_before: Int, r_after: Int) -> Re
   client(name).post("/claims/{id}/inspection", body.finish())
 }
 
+pub fn send_payment(ref: Str, total: Int) -> Reply {
+  client("office").post("/payments", json.object().put("ref", ref).put("total", total).finish())
+}
+
+// Claims a roof and has it paid in full, which needs 1,100 in the fund for each square metre.
+pub fn pay_roof(name: Str, dwelling: Str, area: Int) {
+  id = submit_roof(name, dwelling, area).int_at("id")
+  expect inspect("inspector1", id, area, 100, 600).int_at("payout") == 1100 * area
+}
+
 // Returns a claim's status, and its position if it has one, as in "waiting 2".
 pub fn status_of(id: Int) -> Text {
   reply = client("office").get("/claims/{id}")

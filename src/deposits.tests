@@ -42,7 +42,7 @@ test "only the office deposits" {
 
 test "the fund starts empty, and every role can read it" {
   with_server(() => {
-    empty = `{"deposited":0,"paid":0,"reserved":0,"available":0,"waiting_count":0}`
+    empty = `{"deposited":0,"paid":0,"due":0,"reserved":0,"available":0,"waiting_count":0}`
     expect client(each("office", "ann", "inspector1")).get("/fund").body == empty
   })
 }

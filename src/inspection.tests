@@ -14,7 +14,7 @@ test "the spec's examples" {
     expect roof.body
       == `{"id":1,"contractor":"ann","dwelling":"H1","element":"roof","area":100,`
         + `"r_before":100,"r_after":700,"quote":110000,"amount":110000,"status":"reserved",`
-        + `"position":null,"payout":0,"inspection":null}`
+        + `"position":null,"payout":0,"inspection":null,"payment":null}`
 
     wall = submit("ann", "H1", "wall", 200, 50, 550)
     expect wall.int_at("quote") == 480_000 and wall.int_at("amount") == 390_000
@@ -39,7 +39,8 @@ test "the spec's examples" {
     kill()
     start([])
     expect client("office").get("/fund").body
-      == `{"deposited":150000,"paid":94694,"reserved":31000,"available":24306,"waiting_count":0}`
+      == `{"deposited":150000,"paid":94694,"due":94694,`
+        + `"reserved":31000,"available":24306,"waiting_count":0}`
     expect client("bob").get("/dwellings/H1").body
       == `{"dwelling":"H1","cap":500000,"paid":94694,"held":0,"room":405306}`
   })

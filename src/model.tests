@@ -38,11 +38,20 @@ pub table Sum | cents: Int {
   one_cap     | 500_000
 }
 
+// The total of a payment run. Each is what one or two of the jobs above can pay.
+pub table Total | cents: Int {
+  small_roof    | 11_000
+  two_roofs     | 22_000
+  odd_roof      | 94_694
+  small_wall    | 24_000
+}
+
 pub type Call =
   | deposit(RefNumber, Sum)
   | submit(Contractor, Home, Part, Job)
   | cancel(Canceller, Id)
   | inspect(Inspector, Id, Job)
+  | send_payment(RefNumber, Total)
   | fund
   | dwelling(Home)
   | show(Viewer, Id)
@@ -69,6 +78,7 @@ pub fn send(call: Call) -> Answer? {
       clients.submit(who.name, "H{home}", part.name, job.area, job.r_before, job.r_after)
     :cancel(who, id) => clients.cancel(who.name, id)
     :inspect(who, id, job) => clients.inspect(who.name, id, job.area, job.r_before, job.r_after)
+    :send_payment(ref, total) => clients.send_payment("d{ref}", total.cents)
     :fund => client("ann").get("/fund")
     :dwelling(home) => client("bob").get("/dwellings/H{home}")
     :show(who, id) => client(who.name).get("/claims/{id}")
@@ -92,6 +102,7 @@ data Entry {
   status: Text = "waiting",
   payout: Int = 0,
   inspected: (Inspector, Job)? = none,
+  run: Int? = none,
 }
 
 pub type Model { deposits: Map<Int, Int> = Map(), entries: List<Entry> = [] }
@@ -109,6 +120,8 @@ fn refused(status: Int, word: Str) -> Answer {
 
 fn Entry.is_open(self) -> Bool { @status == "waiting" or @status == "reserved" }
 
+fn Entry.is_due(self) -> Bool { @status == "paid" and @run is none }
+
 fn Model.shows(self, who: Str, id: Int) -> Bool {
   id <= @entries.size
     and (["office", "inspector1", "inspector2"].has(who) or @entries[id - 1].contractor == who)
@@ -116,6 +129,7 @@ fn Model.shows(self, who: Str, id: Int) -> Bool {
 
 fn Model.deposited(self) -> Int { @deposits.values().sum() }
 fn Model.paid(self) -> Int { @entries.sum(e => e.payout) }
+fn Model.due(self) -> Int { @entries.filter(e => e.is_due()).sum(e => e.payout) }
 
 fn Model.reserved(self) -> Int {
   @entries.filter(e => e.status == "reserved").sum(e => e.amount)
@@ -160,10 +174,11 @@ fn Model.claim_json(self, id: Int) -> Text {
     "null"
   }
 
+  payment = if e.run is some(ref) { "\"d{ref}\"" } else { "null" }
   "\{\"id\":{id},\"contractor\":\"{e.contractor}\",\"dwelling\":\"H{e.home}\","
     + "\"element\":\"{e.part}\",{job_json(e.job)},\"quote\":{quote(e.part, e.job)},"
     + "\"amount\":{e.amount},\"status\":\"{e.status}\",\"position\":{position},"
-    + "\"payout\":{e.payout},\"inspection\":{inspection}}"
+    + "\"payout\":{e.payout},\"inspection\":{inspection},\"payment\":{payment}}"
 }
 
 // Makes the call on the model.
@@ -173,10 +188,12 @@ pub fn Model.answer(edit self, call: Call) -> Answer {
     :submit(who, home, part, job) => @submit(who.name, home, part, job)
     :cancel(who, id) => @cancel(who, id)
     :inspect(who, id, job) => @inspect(who, id, job)
+    :send_payment(ref, total) => @send_payment(ref, total.cents)
     :fund => {
       body = json.object()
         .put("deposited", @deposited())
         .put("paid", @paid())
+        .put("due", @due())
         .put("reserved", @reserved())
         .put("available", @available())
         .put("waiting_count", @entries.count(e => e.status == "waiting"))
@@ -254,6 +271,33 @@ fn Model.inspect(edit self, who: Inspector, id: Int, job: Job) -> Answer {
   e.inspected = (who, job)
   @promote()
   Answer { status: 200, body: @claim_json(id) }
+}
+
+fn Model.send_payment(edit self, ref: Int, cents: Int) -> Answer {
+  known = @entries.filter(e => e.run == ref)
+  if not known.is_empty() {
+    if known.sum(e => e.payout) != cents { return refused(409, "ref_conflict") }
+    return Answer { status: 200, body: run_json(ref, known) }
+  }
+
+  if cents != @due() { return refused(409, "total_mismatch") }
+  for edit e in @entries {
+    if e.is_due() { e.run = ref }
+  }
+
+  Answer { status: 201, body: run_json(ref, @entries.filter(e => e.run == ref)) }
+}
+
+fn run_json(ref: Int, entries: [Entry]) -> Text {
+  var lines = List<Text>()
+  for name in ["ann", "bob"] {
+    own = entries.filter(e => e.contractor == name)
+    if own.is_empty() { continue }
+    line = json.object().put("contractor", name).put("count", own.size)
+    lines.push(line.put("total", own.sum(e => e.payout)).finish())
+  }
+
+  "\{\"ref\":\"d{ref}\",\"total\":{entries.sum(e => e.payout)},\"lines\":[{lines.join(",")}]}"
 }
 
 // Expects everything that can be read from the server to be as it is in the model.

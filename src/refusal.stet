@@ -18,6 +18,7 @@ pub table Refusal    | status: u16 {
   dwelling_cap       | 409
   wrong_state        | 409
   ref_conflict       | 409
+  total_mismatch     | 409
   limit_reached      | 409
 }
 

@@ -9,6 +9,7 @@ pub data DepositReply is Json { ref: Text, amount: Int }
 pub data FundReply is Json {
   deposited: Int,
   paid: Int,
+  due: Int,
   reserved: Int,
   available: Int,
   waiting_count: Int,
@@ -18,6 +19,7 @@ pub fn of_fund(state: State) -> FundReply {
   FundReply {
     deposited: state.fund.deposited,
     paid: state.fund.paid,
+    due: state.fund.due(),
     reserved: state.fund.reserved,
     available: state.fund.available(),
     waiting_count: state.waiting_count(),
@@ -53,6 +55,7 @@ pub data ClaimReply {
   position: Int?,
   payout: Int,
   inspection: InspectionReply?,
+  payment: Text?,
 }
 
 pub ClaimReply is Json { writes_null = true }
@@ -79,6 +82,7 @@ pub fn of_claim(state: State, viewer: Str, id: Int) -> ClaimReply {
       r_before: found.measured.r_before,
       r_after: found.measured.r_after,
     }),
+    payment: row.payment,
   }
 }
 
@@ -100,4 +104,15 @@ pub fn of_page(state: State, viewer: Str, filter: Filter) -> PageReply {
     claims: listed.map(id => of_claim(state, viewer, id)),
     next: if ids.size > listed.size { listed.last() } else { none },
   }
+}
+
+pub data LineReply { contractor: Text, count: Int, total: Int }
+pub data PaymentReply is Json { ref: Text, total: Int, lines: List<LineReply> }
+
+pub fn of_payment(state: State, ref: Str) -> PaymentReply {
+  lines = state.lines_of(ref).map(((contractor, line)) => {
+    LineReply { contractor, count: line.count, total: line.total }
+  })
+
+  PaymentReply { ref, total: lines.sum(line => line.total), lines }
 }

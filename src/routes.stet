@@ -7,7 +7,7 @@ import ./rebate { Element }
 import ./refusal { Refusal }
 import ./replies { ClaimReply, DepositReply, DwellingReply, FundReply, PageReply }
 import ./state { database }
-import ./values { DepositAmount, DwellingRef, Ref }
+import ./values { DepositAmount, DwellingRef, PaymentTotal, Ref }
 
 pub fn add_routes(edit router: http.Router<Text>) {
   router.read("GET /fund", show_fund)
@@ -16,11 +16,12 @@ pub fn add_routes(edit router: http.Router<Text>) {
   router.read("GET /dwellings/:dwelling", show_dwelling)
   router.write("POST /claims", submit_claim)
 
-  // Each of these may reserve a waiting list of 100,000 claims, and R12 makes that one change.
+  // Each of these may reserve or send 100,000 claims, and R12 makes that one change.
   router.with(http.Options { cpu: 25s }, group => {
     group.write("POST /deposits", deposit)
     group.write("POST /claims/:id/cancel", cancel_claim)
     group.write("POST /claims/:id/inspection", inspect_claim)
+    group.write("POST /payments", send_payment)
   })
 }
 
@@ -98,4 +99,15 @@ fn show_dwelling(
   sent = dwelling.read() catch _ { fail Refusal.invalid_field.error() }
   ref = valid(DwellingRef.of(sent))
   database.read(request, state => replies.of_dwelling(state, ref))
+}
+
+fn send_payment(caller: Caller<Office>, request: Request, body: http.Body) -> Response {
+  fields = Fields.read(body, ["ref", "total"])
+  ref = valid(Ref.of(fields.text("ref")))
+  total = valid(PaymentTotal.of(fields.int("total")))
+
+  database.write(request, caller.signed_in, (state, _) => {
+    recorded = state.send_payment(ref, total)
+    http.json_of(if recorded is :added { 201 } else { 200 }, replies.of_payment(state, ref))
+  })
 }

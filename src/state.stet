@@ -6,12 +6,12 @@ import error
 import server/saved_state { Tx }
 import server/store
 import ./callers { role_of }
-import ./claims { Claim, ClaimIndexes, Filter, Inspection, Status, Terms, may_see }
+import ./claims { Claim, ClaimIndexes, Filter, Inspection, Status, Terms, may_see, no_run }
 import ./rebate { Element }
 import ./refusal { Refusal }
 import ./replies { ClaimReply }
-import ./totals { Dwelling, Fund }
-import ./values { DepositAmount, DwellingRef, Measurements, Ref }
+import ./totals { Dwelling, Fund, Line }
+import ./values { DepositAmount, DwellingRef, Measurements, PaymentTotal, Ref }
 
 const max_deposits = 10_000
 const max_claims = 100_000
@@ -24,9 +24,11 @@ const promotion_batch = 32
 
 pub type State {
   pub readonly fund: Fund = Fund.new(),
-  deposits: store.Table<Text, DepositAmount> = store.Table(),                     // by ref
+  deposits: store.Table<Text, DepositAmount> = store.Table(),  // by ref
   claims: store.Table<Int, Claim, store.InMemory, ClaimIndexes> = store.Table(),  // by id
-  dwellings: store.Table<Text, Dwelling> = store.Table(),                         // by reference
+  dwellings: store.Table<Text, Dwelling> = store.Table(),  // by reference
+  payments: store.Table<Text, PaymentTotal> = store.Table(),  // by ref
+  lines: store.Table<(Text, Text), Line> = store.Table(),  // by ref and contractor
 }
 
 pub State is store.Tables
@@ -79,6 +81,11 @@ pub fn State.dwelling(self, ref: Str) -> Dwelling {
   claim result.held == (@dwellings.row(ref)?.held else 0)
 
   @dwellings.get(ref) else Dwelling.new()
+}
+
+// R13. Returns a run's lines, in byte order of their contractors' names.
+pub fn State.lines_of(self, ref: Str) -> List<(Text, Line)> {
+  @lines.all().under(ref).to_list().map((((_, contractor), line)) => (contractor, line))
 }
 
 pub fn State.waiting_count(self) -> Int { @claims.count_by(it => it.status, Status.waiting.name) }
@@ -135,10 +142,11 @@ fn State.is_at_claim_limit(self, contractor: Str) -> Bool {
 
 // ## Changes
 
-pub type Deposited = added | repeated
+// Whether a call's ref was new.
+pub type Recorded = added | repeated
 
 // R10.
-pub fn State.deposit(edit self, ref: Ref, amount: DepositAmount) -> Deposited {
+pub fn State.deposit(edit self, ref: Ref, amount: DepositAmount) -> Recorded {
   claim succeeds == match old @deposits.row(ref) {
     some(known) => known == amount
     none => old @deposits.size() < 10_000
@@ -250,6 +258,28 @@ pub fn State.cancel(edit self, caller: Str, id: Int) {
   @claims.put(id, Claim { ..row, status: :cancelled })
   @settle_totals(row, 0)
   @promote()
+}
+
+// R13.
+pub fn State.send_payment(edit self, ref: Ref, total: PaymentTotal) -> Recorded {
+  if @payments.get(ref) is some(known) {
+    if known != total { fail Refusal.ref_conflict.error() }
+    return :repeated
+  }
+
+  if total != @fund.due() { fail Refusal.total_mismatch.error() }
+  @payments.insert(ref, total)
+  for id in @claims.all_with_key(it => it.payment, no_run).keys() {
+    row = @claims.get(id) else panic("an index has a claim that's missing")
+    @claims.put(id, Claim { ..row, payment: ref })
+    @fund.send(row.payout)
+
+    var line = @lines.get((ref, row.terms.contractor)) else Line.new()
+    line.add(row.payout)
+    @lines.put((ref, row.terms.contractor), line)
+  }
+
+  :added
 }
 
 // Takes a claim that was open out of the totals, and puts its payout in.
@@ -384,7 +414,7 @@ pub proof fn new_state_is_valid() { claim State {}.head_needs_more() }
 pub State is saved_state.Stored {
   // This runs after every change, whichever route made it. Each rule reads only the changed rows.
   fn rules(before: State, after: State, edit tx: Tx) {
-    State { fund, deposits, claims, dwellings } = after
+    State { fund, deposits, claims, dwellings, payments, lines } = after
 
     deposits_are_final = deposits.all_old_rows(before.deposits, _ => false)
     kept_deposits_are_final = tx.keeps_rule("a deposit never changes", deposits_are_final)
@@ -429,6 +459,44 @@ pub State is saved_state.Stored {
     kept_held_adds_up =
       tx.keeps_rule("a dwelling holds the amounts of its open claims", held_adds_up)
     proved require kept_held_adds_up
+
+    runs_are_final = payments.all_old_rows(before.payments, _ => false)
+      and lines.all_changes(before.lines, ((ref, _), _, _) => not before.payments.has(ref))
+    tx.guard_rule("a run never changes", runs_are_final)
+
+    sent_adds_up =
+      claims.total_change(before.claims, row => row.sent()) == i128(fund.sent - before.fund.sent)
+    tx.guard_rule("`due` is the sum of the payouts that no run has taken", sent_adds_up)
+
+    runs_add_up = claims.totals_match(
+      before.claims,
+      key: row => row.line_key().0,
+      amount: row => row.sent(),
+      totals: payments,
+      totals_before: before.payments,
+      total: total => total,
+    )
+    tx.guard_rule("a run's total is the sum of its payouts", runs_add_up)
+
+    lines_add_up = claims.totals_match(
+      before.claims,
+      key: row => row.line_key(),
+      amount: row => row.sent(),
+      totals: lines,
+      totals_before: before.lines,
+      total: line => line.total,
+    )
+    tx.guard_rule("a line's total is the sum of its payouts", lines_add_up)
+
+    counts_add_up = claims.totals_match(
+      before.claims,
+      key: row => row.line_key(),
+      amount: row => if row.payment is none { 0 } else { 1 },
+      totals: lines,
+      totals_before: before.lines,
+      total: line => line.count,
+    )
+    tx.guard_rule("a line's count is the number of its claims", counts_add_up)
 
     starts_as_awarded = claims.all_changes(before.claims, (_, old_row, new_row) => {
       if old_row is not none { return true }
@@ -493,7 +561,7 @@ pub State is saved_state.Stored {
     // This isn't proved. A change that breaks it gets 500, and saves nothing.
     by_right = deposits.all_changes(before.deposits, (_, _, _) => role_of(tx.user_id) is :office)
       and claims.all_changes(before.claims, (_, old_row, new_row) => {
-        new_row is some(row) and row.may_be_saved_by(tx.user_id, is_new: old_row is none)
+        new_row is some(row) and row.may_be_saved_by(tx.user_id, old_row)
       })
 
     tx.guard_rule("a caller does only what their role allows", by_right)

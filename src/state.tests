@@ -15,7 +15,10 @@ fn busy_state() -> State {
 
 // Returns the first rule that the change breaks, or "" if it breaks none.
 fn broken_by(caller: Str, change: fn(edit State)) -> Text {
-  before = busy_state()
+  broken_from(busy_state(), caller, change)
+}
+
+fn broken_from(before: State, caller: Str, change: fn(edit State)) -> Text {
   var after = copy before, tx = saved_state.fake_tx(caller, Moment.epoch())
   change(edit after)
   saved_state.run_rules(before, after, edit tx)
@@ -149,6 +152,9 @@ test "a change is refused if its caller's role doesn't allow it" {
   expect broken_by("office", state => { _ = state.submit("office", "H5", :roof, work) }) == rule
   expect broken_by("ann", state => state.inspect("ann", 2, work)) == rule
   expect broken_by("inspector1", state => state.cancel("inspector1", 2)) == rule
+  for caller in ["ann", "inspector1"] {
+    expect broken_by(caller, state => { _ = state.send_payment("r1", 1100) }) == rule
+  }
 }
 
 test "a change can't be made in someone else's name" {
@@ -160,4 +166,50 @@ test "a change can't be made in someone else's name" {
 
   expect broken_by("ann", state => state.cancel("ann", 2)) == ""
   expect broken_by("bob", state => state.cancel("ann", 2)) == rule
+}
+
+// As `busy_state`, but the run r1 has taken claim 1, and claim 2 is due.
+fn sent_state() -> State {
+  var state = busy_state()
+  _ = state.send_payment("r1", 1100)
+  state.inspect("inspector1", 2, work)
+  state
+}
+
+fn line_of(payouts: [Size]) -> Line {
+  var line = Line.new()
+  for payout in payouts { line.add(payout) }
+  line
+}
+
+test "a run's totals follow its claims" {
+  (broken, sent, total, payouts) = each(
+    ("", 1100, 1100, List.filled(1, Size(1100))),
+    ("`due` is", 1099, 1100, List.filled(1, Size(1100))),
+    ("a run's total", 1100, 1101, List.filled(1, Size(1100))),
+    ("a line's total", 1100, 1100, List.filled(1, Size(1099))),
+    ("a line's count", 1100, 1100, List.filled(2, Size(550))),
+  )
+
+  found = broken_by("office", state => {
+    state.edit_claim(1, row => row.payment = "r1")
+    state.fund.send(sent)
+    state.payments.insert("r1", total)
+    state.lines.insert(("r1", "ann"), line_of(payouts))
+  })
+
+  expect found.starts_with(broken) and found.is_empty() == broken.is_empty()
+}
+
+test "a run never changes, and nor does a claim in it" {
+  (sent, rule) = (sent_state(), "a run never changes")
+  expect broken_from(sent, "office", state => state.payments.remove("r1")) == rule
+  expect broken_from(sent, "office", state => state.lines.remove(("r1", "ann"))) == rule
+  expect broken_from(sent, "office", state => state.lines.put(("r1", "bob"), Line.new())) == rule
+
+  // This keeps every total right, by having claims 1 and 2 trade places.
+  expect broken_from(sent, "office", state => {
+    state.edit_claim(1, row => row.payment = none)
+    state.edit_claim(2, row => row.payment = "r1")
+  }) == "a claim only moves forward, and keeps its terms"
 }

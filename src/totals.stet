@@ -1,5 +1,5 @@
-// The running totals of the fund and of a dwelling. Only this module can change them, so its claims
-// hold everywhere.
+// The running totals of the fund, of a dwelling and of a payment run's line. Only this module can
+// change them, so its claims hold everywhere.
 import server/store
 import ./rebate { Amount, cap }
 import ./values { DepositAmount }
@@ -9,15 +9,22 @@ pub type Fund {
   pub readonly deposited: Size = 0,
   pub readonly paid: Size = 0,
   pub readonly reserved: Size = 0,
+  // What payment runs have taken. This is stored in place of `due` because 0 is right for data that
+  // was saved before there were runs.
+  pub readonly sent: Size = 0,
 }
   // No more is ever paid or promised than was deposited.
   claim @paid + @reserved <= @deposited
+  // No more is ever sent than was paid.
+  claim @sent <= @paid
 
 pub Fund is store.Row
 
 pub fn Fund.new() -> Fund { Fund {} }
 
 pub fn Fund.available(self) -> Size { @deposited - @paid - @reserved }
+
+pub fn Fund.due(self) -> Size { @paid - @sent }
 
 pub fn Fund.deposit(edit self, amount: DepositAmount) { @deposited += amount }
 
@@ -33,6 +40,12 @@ pub fn Fund.settle(edit self, amount: Amount, payout: Size) {
 
   @reserved -= amount
   @paid += payout
+}
+
+pub fn Fund.send(edit self, payout: Size) {
+  require payout <= @due()
+
+  @sent += payout
 }
 
 // R3.
@@ -62,4 +75,16 @@ pub fn Dwelling.settle(edit self, amount: Amount, payout: Size) {
 
   @held -= amount
   @paid += payout
+}
+
+// R13. One contractor's claims in one payment run.
+pub type Line { pub readonly count: Size = 0, pub readonly total: Size = 0 }
+
+pub Line is store.Row
+
+pub fn Line.new() -> Line { Line {} }
+
+pub fn Line.add(edit self, payout: Size) {
+  @count += 1
+  @total += payout
 }

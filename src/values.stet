@@ -6,6 +6,9 @@ pub type Ref = Text
 // In cents, as all money is.
 pub type DepositAmount = Int where 1 <= it <= 1_000_000_000
 
+// What the office approves for one payment run.
+pub type PaymentTotal = Int where 1 <= it <= 10_000_000_000_000
+
 pub type DwellingRef = Text
   where 1 <= it.size <= 32 and it.bytes.all(b => b is 'A'..='Z' | '0'..='9' | '-')
 

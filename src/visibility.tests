@@ -18,6 +18,7 @@ fn expect_hidden(cents: Int, first: concurrent fn() -> Reply, second: concurrent
     _ = cancel("bob", 2)
     _ = submit_roof("bob", "H2", 1)
     _ = submit("bob", "H2", "wall", 10_000, 0, 500)
+    _ = client("bob").post("/payments", `{"ref":"r1","total":2200}`)
 
     worlds.also_get(["/claims/2", "/dwellings/H2", "/claims?limit=1", "/claims?after=1&limit=1"])
     worlds.also_get(["waiting", "reserved", "paid", "failed", "cancelled"].map(status => {
