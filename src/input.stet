@@ -41,6 +41,12 @@ pub fn claim_id(sent: Str) -> Int {
   sent.bytes.parse_digits(10) else fail Refusal.not_found.error()
 }
 
+// Reads the dwelling or the ref in a path. One that can't be decoded is an invalid field, and not a
+// missing path.
+pub fn reference(segment: http.Later<Text>) -> Text {
+  segment.read() catch _ { fail Refusal.invalid_field.error() }
+}
+
 // Reads the query of GET /claims.
 pub fn filter(request: http.Request) -> Filter {
   (_, query) = request.target().cut('?')

@@ -56,9 +56,17 @@ pub type Call =
   | dwelling(Home)
   | show(Viewer, Id)
   | list(Viewer, Query)
+  | payment(Viewer, RefNumber)
 
-// Between them, these show all that the server has.
-pub const reads: List<Call> = [:fund, :dwelling(1), :dwelling(2), :list(:office, Query {})]
+// Between them, these show all that the server has, but for the lines of runs 3 and 4.
+pub const reads: List<Call> = [
+  :fund,
+  :dwelling(1),
+  :dwelling(2),
+  :list(:office, Query {}),
+  :payment(:office, 1),
+  :payment(:office, 2),
+]
 
 pub data Answer { status: Int, body: Text }
 
@@ -83,6 +91,7 @@ pub fn send(call: Call) -> Answer? {
     :dwelling(home) => client("bob").get("/dwellings/H{home}")
     :show(who, id) => client(who.name).get("/claims/{id}")
     :list(who, query) => client(who.name).get(query.target())
+    :payment(who, ref) => client(who.name).get("/payments/d{ref}")
   }
 
   // With no reply or a 5xx, the caller can't tell what happened.
@@ -122,9 +131,12 @@ fn Entry.is_open(self) -> Bool { @status == "waiting" or @status == "reserved" }
 
 fn Entry.is_due(self) -> Bool { @status == "paid" and @run is none }
 
+fn Entry.is_shown_to(self, who: Str) -> Bool {
+  ["office", "inspector1", "inspector2"].has(who) or @contractor == who
+}
+
 fn Model.shows(self, who: Str, id: Int) -> Bool {
-  id <= @entries.size
-    and (["office", "inspector1", "inspector2"].has(who) or @entries[id - 1].contractor == who)
+  id <= @entries.size and @entries[id - 1].is_shown_to(who)
 }
 
 fn Model.deposited(self) -> Int { @deposits.values().sum() }
@@ -214,6 +226,11 @@ pub fn Model.answer(edit self, call: Call) -> Answer {
       refused(404, "not_found")
     }
     :list(who, query) => @list(who, query)
+    :payment(who, ref) => {
+      seen = @entries.filter(e => e.run == ref and e.is_shown_to(who.name))
+      if seen.is_empty() { return refused(404, "not_found") }
+      Answer { status: 200, body: run_json(ref, seen) }
+    }
   }
 }
 

@@ -101,3 +101,37 @@ test "a run needs a well-formed ref and a total that's in range" {
     expect refusal_in(office.get("/payments")) == "405 method_not_allowed"
   })
 }
+
+test "a contractor sees only its own line of a run, and others see it all" {
+  with_server(() => {
+    _ = deposit("d1", 10_000)
+    pay_roof("ann", "H1", 1)
+    pay_roof("bob", "H2", 2)
+    run = send_payment("r1", 3300)
+    pay_roof("cy", "H3", 1)
+
+    for name in ["office", "inspector1"] {
+      expect client(name).get("/payments/r1").body == run.body
+    }
+
+    expect client("bob").get("/payments/r1").body
+      == `{"ref":"r1","total":2200,"lines":[{"contractor":"bob","count":1,"total":2200}]}`
+    expect refusal_in(client("cy").get("/payments/r1")) == "404 not_found"
+    viewer = client(each("office", "ann"))
+    for ref in ["r", "R1", "r10", "d1"] {
+      expect refusal_in(viewer.get("/payments/{ref}")) == "404 not_found"
+    }
+  })
+}
+
+test "a ref in a path has to be well formed" {
+  with_server(() => {
+    for ref in ["a_b", "a".repeat(41), "r%201", "r%2F1", "%ff", "%00", "%", ".", ".."] {
+      expect refusal_in(client("ann").get("/payments/{ref}")) == "400 invalid_field"
+    }
+
+    for path in ["/payments/", "/payments/r1/"] {
+      expect refusal_in(client("ann").get(path)) == "404 not_found"
+    }
+  })
+}

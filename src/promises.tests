@@ -59,6 +59,9 @@ test "P4: replies agree with the model" (start_at: Start, calls: Calls) {
     play(edit model, calls)
     for who in Viewer.all {
       for id in 1..=5 { expect send(:show(who, id)) == model.answer(:show(who, id)) }
+      for ref in 1..=4 {
+        expect send(:payment(who, ref)) == model.answer(:payment(who, ref))
+      }
     }
   })
 }

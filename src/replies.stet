@@ -2,6 +2,7 @@
 import json { Json }
 import ./claims { Filter, Status }
 import ./rebate { Element }
+import ./refusal { Refusal }
 import ./state { State }
 
 pub data DepositReply is Json { ref: Text, amount: Int }
@@ -109,10 +110,12 @@ pub fn of_page(state: State, viewer: Str, filter: Filter) -> PageReply {
 pub data LineReply { contractor: Text, count: Int, total: Int }
 pub data PaymentReply is Json { ref: Text, total: Int, lines: List<LineReply> }
 
-pub fn of_payment(state: State, ref: Str) -> PaymentReply {
-  lines = state.lines_of(ref).map(((contractor, line)) => {
+// Fails unless the viewer may see a line of this run. Every run has at least one.
+pub fn of_payment(state: State, viewer: Str, ref: Str) -> PaymentReply {
+  lines = state.lines_for(viewer, ref).map(((contractor, line)) => {
     LineReply { contractor, count: line.count, total: line.total }
   })
 
+  if lines.is_empty() { fail Refusal.not_found.error() }
   PaymentReply { ref, total: lines.sum(line => line.total), lines }
 }

@@ -4,8 +4,7 @@ import server/verbs { Verbs }
 import ./callers { Caller, Contractors, ContractorsAndOffice, Everyone, Inspectors, Office }
 import ./input { Fields, valid }
 import ./rebate { Element }
-import ./refusal { Refusal }
-import ./replies { ClaimReply, DepositReply, DwellingReply, FundReply, PageReply }
+import ./replies { ClaimReply, DepositReply, DwellingReply, FundReply, PageReply, PaymentReply }
 import ./state { database }
 import ./values { DepositAmount, DwellingRef, PaymentTotal, Ref }
 
@@ -14,6 +13,7 @@ pub fn add_routes(edit router: http.Router<Text>) {
   router.read("GET /claims", list_claims)
   router.read("GET /claims/:id", show_claim)
   router.read("GET /dwellings/:dwelling", show_dwelling)
+  router.read("GET /payments/:ref", show_payment)
   router.write("POST /claims", submit_claim)
 
   // Each of these may reserve or send 100,000 claims, and R12 makes that one change.
@@ -95,9 +95,7 @@ fn show_dwelling(
   request: Request,
   dwelling: http.Later<Text>,
 ) -> DwellingReply {
-  // A segment that can't be decoded is an invalid reference, and not a missing path.
-  sent = dwelling.read() catch _ { fail Refusal.invalid_field.error() }
-  ref = valid(DwellingRef.of(sent))
+  ref = valid(DwellingRef.of(input.reference(dwelling)))
   database.read(request, state => replies.of_dwelling(state, ref))
 }
 
@@ -106,8 +104,14 @@ fn send_payment(caller: Caller<Office>, request: Request, body: http.Body) -> Re
   ref = valid(Ref.of(fields.text("ref")))
   total = valid(PaymentTotal.of(fields.int("total")))
 
-  database.write(request, caller.signed_in, (state, _) => {
+  database.write(request, caller.signed_in, (state, tx) => {
     recorded = state.send_payment(ref, total)
-    http.json_of(if recorded is :added { 201 } else { 200 }, replies.of_payment(state, ref))
+    run = replies.of_payment(state, tx.user_id, ref)
+    http.json_of(if recorded is :added { 201 } else { 200 }, run)
   })
+}
+
+fn show_payment(caller: Caller<Everyone>, request: Request, ref: http.Later<Text>) -> PaymentReply {
+  run = valid(Ref.of(input.reference(ref)))
+  database.read(request, state => replies.of_payment(state, caller.signed_in.id, run))
 }

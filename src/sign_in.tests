@@ -72,6 +72,7 @@ table Probe    | method: Str | path: Str              | office: u16 | contractor
   inspect      | "POST"      | "/claims/1/inspection" | 403         | 403             | 400
   dwelling     | "GET"       | "/dwellings/H1"        | 200         | 200             | 200
   send_payment | "POST"      | "/payments"            | 400         | 403             | 403
+  show_payment | "GET"       | "/payments/r1"         | 404         | 404             | 404
   no_path      | "GET"       | "/nowhere"             | 404         | 404             | 404
   wrong_method | "PUT"       | "/fund"                | 405         | 405             | 405
 }

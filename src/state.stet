@@ -83,8 +83,13 @@ pub fn State.dwelling(self, ref: Str) -> Dwelling {
   @dwellings.get(ref) else Dwelling.new()
 }
 
-// R13. Returns a run's lines, in byte order of their contractors' names.
-pub fn State.lines_of(self, ref: Str) -> List<(Text, Line)> {
+// R11 and R13. Returns the lines of a run that the viewer may see, in byte order of name.
+pub fn State.lines_for(self, viewer: Str, ref: Str) -> List<(Text, Line)> {
+  if role_of(viewer) is :contractor {
+    own = @lines.get((ref, viewer)) else return []
+    return [(viewer, own)]
+  }
+
   @lines.all().under(ref).to_list().map((((_, contractor), line)) => (contractor, line))
 }
 

@@ -2,7 +2,9 @@
 // R4's refusals. Each scene is played in two worlds that agree on those, and differ in the rest.
 import server/scenarios { Reply }
 import server/two_worlds
-import ./clients { cancel, client, deposit, inspect, submit, submit_roof, with_server }
+import ./clients {
+  cancel, client, deposit, inspect, pay_roof, send_payment, submit, submit_roof, with_server,
+}
 
 with scenarios
 
@@ -19,6 +21,7 @@ fn expect_hidden(cents: Int, first: concurrent fn() -> Reply, second: concurrent
     _ = submit_roof("bob", "H2", 1)
     _ = submit("bob", "H2", "wall", 10_000, 0, 500)
     _ = client("bob").post("/payments", `{"ref":"r1","total":2200}`)
+    _ = client("bob").get("/payments/r1")
 
     worlds.also_get(["/claims/2", "/dwellings/H2", "/claims?limit=1", "/claims?after=1&limit=1"])
     worlds.also_get(["waiting", "reserved", "paid", "failed", "cancelled"].map(status => {
@@ -71,4 +74,30 @@ test "Bob can't tell a failed claim from a cancelled one, or anything else about
       cancel("cy", 2)
     },
   )
+}
+
+test "Bob can't tell whose claims a run took besides his own, or that there's a run without him" {
+  two_worlds.run(with_server, worlds => {
+    _ = deposit("d1", large_fund)
+    pay_roof("bob", "H1", 1)
+    _ = worlds.secretly_either(
+      owner: client("office"),
+      outsiders: [client("bob")],
+      () => {
+        pay_roof("ann", "H2", 2)
+        _ = send_payment("r1", 3300)
+        pay_roof("ann", "H3", 1)
+        send_payment("r2", 1100)
+      },
+      () => {
+        pay_roof("cy", "H2", 2)
+        pay_roof("ann", "H3", 1)
+        send_payment("r1", 4400)
+      },
+    )
+
+    _ = cancel("bob", 2)
+    _ = client("bob").post("/payments", `{"ref":"r2","total":1100}`)
+    worlds.also_get(["/payments/r1", "/payments/r2"])
+  })
 }
