@@ -92,7 +92,13 @@ pub fn may_see(viewer: Str, contractor: Str) -> Bool {
 }
 
 // Which claims a caller wants listed.
-pub data Filter { status: Status? = none, after: AfterId = 0, limit: PageSize = 50 }
+pub data Filter {
+  status: Status? = none,
+  payment: Ref? = none,
+  is_due_only: Bool = false,
+  after: AfterId = 0,
+  limit: PageSize = 50,
+}
 
 // The key that due claims have in an index by payment run. No ref is empty.
 pub const no_run = ""
@@ -106,8 +112,9 @@ pub data ClaimIndexes {
   contractor_and_status: store.Index<(Text, Text)>,
   // The open or paid claim for an element of a dwelling. The store refuses a second one.
   dwelling_and_element: store.Index<(Text, Text)>,
-  // Paid claims only.
+  // These two have only the paid claims.
   payment: store.Index<Text>,
+  contractor_and_payment: store.Index<(Text, Text)>,
 }
 
 pub ClaimIndexes is store.Indexes<Int, Claim> {
@@ -119,6 +126,9 @@ pub ClaimIndexes is store.Indexes<Int, Claim> {
       @dwelling_and_element.add_unique((row.terms.dwelling, row.terms.element.name))
     }
 
-    if row.status is :paid { @payment.add(row.payment else no_run) }
+    if row.status is :paid {
+      @payment.add(row.payment else no_run)
+      @contractor_and_payment.add((row.terms.contractor, row.payment else no_run))
+    }
   }
 }

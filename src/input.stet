@@ -5,7 +5,7 @@ import url
 import server/http
 import ./claims { Filter, Status }
 import ./refusal { Refusal }
-import ./values { AfterId, Area, Measurements, PageSize, Resistance }
+import ./values { AfterId, Area, Measurements, PageSize, Ref, Resistance }
 
 pub const max_body = 4096
 
@@ -55,6 +55,12 @@ pub fn filter(request: http.Request) -> Filter {
 
   var wanted = Filter {}
   if sent.get("status") is some(name) { wanted.status = valid(Status.from_name(name)) }
+  if sent.get("payment") is some(ref) { wanted.payment = valid(Ref.of(ref)) }
+  if sent.get("due") is some(word) {
+    if word != "true" { fail Refusal.invalid_field.error() }
+    wanted.is_due_only = true
+  }
+
   if sent.get("after") is some(digits) { wanted.after = valid(AfterId.of(number(digits))) }
   if sent.get("limit") is some(digits) { wanted.limit = valid(PageSize.of(number(digits))) }
   wanted

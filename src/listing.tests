@@ -44,11 +44,21 @@ test "only the last of each known parameter is judged" {
   with_server(() => {
     for n in 0..3 { _ = submit_roof("ann", "H{n}", 1) }
     expect page("ann", "limit=0&x=%ff&%zz&limit=01&after=x&after=%31&x") == "2, next 2"
+    expect page("ann", "due=false&payment=&due=true&payment=r1") == ", next null"
 
     invalid = [
       "status=",
       "status=open",
       "status=Waiting",
+      "payment=",
+      "payment=a_b",
+      "payment={"a".repeat(41)}",
+      "payment=%ff",
+      "due",
+      "due=false",
+      "due=TRUE",
+      "due=1",
+      "status=waiting&due=true&payment=",
       "after",
       "after=-1",
       "after=%2B1",

@@ -16,7 +16,13 @@ pub type After = Int where 0 <= it <= 9
 pub type Limit = Int where 1 <= it <= 4
 
 // The parameters of a list. One that's none isn't sent.
-pub data Query { status: Stage? = none, after: After? = none, limit: Limit? = none }
+pub data Query {
+  status: Stage? = none,
+  payment: RefNumber? = none,
+  is_due_only: Bool = false,
+  after: After? = none,
+  limit: Limit? = none,
+}
 
 pub table Part | rate: Int | minimum: Int {
   roof         | 220       | 600
@@ -73,6 +79,8 @@ pub data Answer { status: Int, body: Text }
 fn Query.target(self) -> Text {
   var sent = List<Text>()
   if @status is some(status) { sent.push("status={status}") }
+  if @payment is some(ref) { sent.push("payment=d{ref}") }
+  if @is_due_only { sent.push("due=true") }
   if @after is some(after) { sent.push("after={after}") }
   if @limit is some(limit) { sent.push("limit={limit}") }
   if sent.is_empty() { "/claims" } else { "/claims?" + sent.join("&") }
@@ -237,8 +245,11 @@ pub fn Model.answer(edit self, call: Call) -> Answer {
 fn Model.list(self, who: Viewer, query: Query) -> Answer {
   var matching = List<Int>()
   for id in (query.after else 0) + 1..=@entries.size {
-    has_status = query.status.map(status => status.name == @entries[id - 1].status) else true
-    if has_status and @shows(who.name, id) { matching.push(id) }
+    e = @entries[id - 1]
+    if query.status is some(status) and status.name != e.status { continue }
+    if query.payment is some(ref) and e.run != ref { continue }
+    if query.is_due_only and not e.is_due() { continue }
+    if @shows(who.name, id) { matching.push(id) }
   }
 
   limit: Int = query.limit else 50

@@ -3,7 +3,7 @@ import concurrency_check
 import tasks
 import server/scenarios { kill, power_loss, start }
 import ./clients { with_server }
-import ./model { Call, Limit, Model, Query, Stage, Viewer, reads, send }
+import ./model { Call, Limit, Model, Query, RefNumber, Stage, Viewer, reads, send }
 
 with scenarios
 
@@ -45,7 +45,25 @@ const varied_office: List<Call> = [
   :submit(:ann, 1, :floor, :odd),
 ]
 
-type Start = empty | busy | varied
+// Leaves claims 1 and 3 in run 1 and claim 2 in run 2. Claims 4 and 5 are due, and 6 is open.
+const paying_office: List<Call> = [
+  :deposit(1, :modest),
+  :submit(:ann, 1, :roof, :small),
+  :submit(:bob, 1, :wall, :small),
+  :submit(:bob, 2, :roof, :small),
+  :submit(:ann, 1, :floor, :small),
+  :submit(:ann, 2, :wall, :small),
+  :inspect(:inspector1, 1, :small),
+  :inspect(:inspector1, 3, :small),
+  :send_payment(1, :two_roofs),
+  :inspect(:inspector2, 2, :small),
+  :send_payment(2, :small_wall),
+  :inspect(:inspector1, 4, :small),
+  :inspect(:inspector2, 5, :small),
+  :submit(:bob, 2, :floor, :small),
+]
+
+type Start = empty | busy | varied | paying
 
 test "P4: replies agree with the model" (start_at: Start, calls: Calls) {
   with_server(() => {
@@ -54,6 +72,7 @@ test "P4: replies agree with the model" (start_at: Start, calls: Calls) {
       :empty => {}
       :busy => play(edit model, busy_office)
       :varied => play(edit model, varied_office)
+      :paying => play(edit model, paying_office)
     }
 
     play(edit model, calls)
@@ -83,6 +102,30 @@ test "P4: every list agrees with the model, for each viewer, status, after and l
         for after in 0..=9 {
           call = Call.list(who, Query { status, after, limit })
           expect send(call) == model.answer(call)
+        }
+      }
+    }
+  })
+}
+
+test "P4: every list of due or sent claims agrees with the model" {
+  with_server(() => {
+    var model = Model.new()
+    play(edit model, paying_office)
+    for (query, count) in [("payment=d1", 2), ("payment=d2", 1), ("due=true", 2)] {
+      expect clients.client("office").get("/claims?{query}").int_at("claims.size") == count
+    }
+
+    (who, is_due_only) = (each(Viewer.all), each(false, true))
+    statuses: List<Stage?> = [none, :waiting, :reserved, :paid, :failed, :cancelled]
+    payments: List<RefNumber?> = [none, 1, 2, 3]
+    for status in statuses {
+      for payment in payments {
+        for limit in 1..=3 {
+          for after in 0..=6 {
+            call = Call.list(who, Query { status, payment, is_due_only, after, limit })
+            expect send(call) == model.answer(call)
+          }
         }
       }
     }

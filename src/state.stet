@@ -46,12 +46,14 @@ pub fn State.claim_for(self, viewer: Str, id: Int) -> Claim {
   fail Refusal.not_found.error()
 }
 
-// R11, and the filter's status. The store's claims don't say what `after` does to a walk through an
-// index, so where a page starts and ends is only tested.
+// R11, and the filters. The store's claims don't say what `after` does to a walk through an index,
+// so where a page starts and ends is only tested.
 pub spec fn State.may_list(self, viewer: Str, filter: Filter, id: Int) -> Bool {
   @claims.row(id) is some(row)
     and (viewer == row.terms.contractor or viewer == "office" or viewer.starts_with("inspector"))
     and (filter.status is none or filter.status == row.status)
+    and (filter.payment is none or filter.payment == row.payment)
+    and (not filter.is_due_only or (row.status is :paid and row.payment is none))
 }
 
 // Returns the ids of the claims on a page of the viewer's list, and one more if there is one.
@@ -63,6 +65,20 @@ pub fn State.ids_for(self, viewer: Str, filter: Filter) -> List<Int> {
   }
 
   (after, most) = (filter.after, filter.limit + 1)
+  if filter.payment is not none or filter.is_due_only {
+    // Only a paid claim is due or in a run, and none is both.
+    if filter.status is some(status) and status is not :paid { return [] }
+    if filter.payment is not none and filter.is_due_only { return [] }
+
+    run = filter.payment else no_run
+    paid = match role_of(viewer) {
+      :contractor => @claims.all_with_key(it => it.contractor_and_payment, (viewer, run))
+      :office | :inspector => @claims.all_with_key(it => it.payment, run)
+    }
+
+    return paid.after(after).limit(most).keys()
+  }
+
   match (role_of(viewer), filter.status) {
     (:contractor, none) =>
       @claims.all_with_key(it => it.contractor, viewer).after(after).limit(most).keys()

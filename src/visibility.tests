@@ -99,5 +99,8 @@ test "Bob can't tell whose claims a run took besides his own, or that there's a 
     _ = cancel("bob", 2)
     _ = client("bob").post("/payments", `{"ref":"r2","total":1100}`)
     worlds.also_get(["/payments/r1", "/payments/r2"])
+    worlds.also_get(
+      ["payment=r1&limit=1", "payment=r2", "due=true"].map(query => "/claims?{query}")
+    )
   })
 }
