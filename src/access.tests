@@ -28,7 +28,12 @@ fn set_up_contractor(name: Str) -> Customer {
   Customer {
     people: [client(name)],
     staff: [client("office"), client("inspector1")],
-    staff_only: ["POST /deposits", "POST /claims/:id/inspection", "POST /payments"],
+    staff_only: [
+      "POST /deposits",
+      "POST /claims/:id/inspection",
+      "POST /claims/:id/reopen",
+      "POST /payments",
+    ],
     refused: [
       (client("office"), "POST /claims /claims/:id/inspection"),
       (client("inspector1"), "POST /* except /claims/:id/inspection"),

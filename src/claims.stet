@@ -18,12 +18,16 @@ pub data Terms {
 
 pub data Inspection { inspector: Text, measured: Measurements }
 
+// An inspection that was undone, and what it had paid.
+pub data Voided { inspection: Inspection, payout: Size }
+
 pub data Claim {
   terms: Terms,
   status: Status = :waiting,
   payout: Size = 0,
   inspection: Inspection? = none,
-  payment: Ref? = none,  // the run that took it
+  payment: Ref? = none,       // the run that took it
+  voided: List<Voided> = [],  // oldest first
 }
   where (payout > 0) == (status is :paid),
     (inspection is not none) == (status is :paid | :failed),
@@ -51,6 +55,7 @@ pub fn Claim.held(self) -> Int {
 // R1, R4 and R5, stated of a claim that has just been accepted. `room` is what its dwelling had.
 pub fn Claim.starts_as_awarded(self, room: Int) -> Bool {
   @status is :waiting | :reserved
+    and @voided.is_empty()
     and @terms.quote == rebate.quote(@terms.element, @terms.work)
     and @terms.amount == min(@terms.quote, room)
 }
@@ -62,9 +67,19 @@ pub fn Claim.is_paid_what_it_earned(self) -> Bool {
   @payout == min(@terms.amount, earned) and @status == if earned > 0 { :paid } else { :failed }
 }
 
+// R14, stated of a claim whose inspection has just been undone.
+fn Claim.reopens_as(self, next: Claim) -> Bool {
+  inspection = @inspection else return false
+  @payment is none
+    and next.is_open()
+    and next.voided == @voided + [Voided { inspection, payout: @payout }]
+}
+
 // R9, and the order of the statuses.
 pub fn Claim.may_become(self, next: Claim) -> Bool {
-  next.terms == @terms and match @status {
+  if next.terms != @terms { return false }
+  if @reopens_as(next) { return true }
+  next.voided == @voided and match @status {
     :waiting => next.status is :reserved | :cancelled
     :reserved => next.status is :paid | :failed | :cancelled and next.payment is none
     :paid => @is_due() and next == Claim { ..self, payment: next.payment }

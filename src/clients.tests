@@ -52,6 +52,8 @@ pub fn inspect(name: Str, id: Int, area: Int, r_before: Int, r_after: Int) -> Re
   client(name).post("/claims/{id}/inspection", body.finish())
 }
 
+pub fn reopen(id: Int) -> Reply { client("office").post("/claims/{id}/reopen", "") }
+
 pub fn send_payment(ref: Str, total: Int) -> Reply {
   client("office").post("/payments", json.object().put("ref", ref).put("total", total).finish())
 }

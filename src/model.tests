@@ -57,6 +57,7 @@ pub type Call =
   | submit(Contractor, Home, Part, Job)
   | cancel(Canceller, Id)
   | inspect(Inspector, Id, Job)
+  | reopen(Id)
   | send_payment(RefNumber, Total)
   | fund
   | dwelling(Home)
@@ -94,6 +95,7 @@ pub fn send(call: Call) -> Answer? {
       clients.submit(who.name, "H{home}", part.name, job.area, job.r_before, job.r_after)
     :cancel(who, id) => clients.cancel(who.name, id)
     :inspect(who, id, job) => clients.inspect(who.name, id, job.area, job.r_before, job.r_after)
+    :reopen(id) => clients.reopen(id)
     :send_payment(ref, total) => clients.send_payment("d{ref}", total.cents)
     :fund => client("ann").get("/fund")
     :dwelling(home) => client("bob").get("/dwellings/H{home}")
@@ -120,6 +122,7 @@ data Entry {
   payout: Int = 0,
   inspected: (Inspector, Job)? = none,
   run: Int? = none,
+  voided: List<Text> = [],  // as JSON
 }
 
 pub type Model { deposits: Map<Int, Int> = Map(), entries: List<Entry> = [] }
@@ -198,7 +201,8 @@ fn Model.claim_json(self, id: Int) -> Text {
   "\{\"id\":{id},\"contractor\":\"{e.contractor}\",\"dwelling\":\"H{e.home}\","
     + "\"element\":\"{e.part}\",{job_json(e.job)},\"quote\":{quote(e.part, e.job)},"
     + "\"amount\":{e.amount},\"status\":\"{e.status}\",\"position\":{position},"
-    + "\"payout\":{e.payout},\"inspection\":{inspection},\"payment\":{payment}}"
+    + "\"payout\":{e.payout},\"inspection\":{inspection},\"payment\":{payment},"
+    + "\"voided\":[{e.voided.join(",")}]}"
 }
 
 // Makes the call on the model.
@@ -208,6 +212,7 @@ pub fn Model.answer(edit self, call: Call) -> Answer {
     :submit(who, home, part, job) => @submit(who.name, home, part, job)
     :cancel(who, id) => @cancel(who, id)
     :inspect(who, id, job) => @inspect(who, id, job)
+    :reopen(id) => @reopen(id)
     :send_payment(ref, total) => @send_payment(ref, total.cents)
     :fund => {
       body = json.object()
@@ -297,6 +302,33 @@ fn Model.inspect(edit self, who: Inspector, id: Int, job: Job) -> Answer {
   e.payout = min(e.amount, quote(e.part, job))
   e.status = if e.payout > 0 { "paid" } else { "failed" }
   e.inspected = (who, job)
+  @promote()
+  Answer { status: 200, body: @claim_json(id) }
+}
+
+// No test of the model has enough claims to reach a contractor's 200.
+fn Model.reopen(edit self, id: Int) -> Answer {
+  if id > @entries.size { return refused(404, "not_found") }
+  was = @entries[id - 1]
+  if was.status != "paid" and was.status != "failed" { return refused(409, "wrong_state") }
+  if was.run is not none { return refused(409, "already_sent") }
+  for at, other in @entries {
+    is_rival = at != id - 1 and other.home == was.home and other.part == was.part
+    if is_rival and (other.is_open() or other.status == "paid") {
+      return refused(409, "duplicate_claim")
+    }
+  }
+
+  if was.amount > @room_at(was.home) + was.payout { return refused(409, "dwelling_cap") }
+  if was.voided.size == 5 { return refused(409, "limit_reached") }
+
+  (who, job) = was.inspected else panic("a paid or failed claim has been inspected")
+  undone = "\{\"inspector\":\"{who}\",{job_json(job)},\"payout\":{was.payout}}"
+  edit e = @entries[id - 1]
+  e.voided.push(undone)
+  e.status = "waiting"
+  e.payout = 0
+  e.inspected = none
   @promote()
   Answer { status: 200, body: @claim_json(id) }
 }

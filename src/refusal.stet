@@ -19,6 +19,7 @@ pub table Refusal    | status: u16 {
   wrong_state        | 409
   ref_conflict       | 409
   total_mismatch     | 409
+  already_sent       | 409
   limit_reached      | 409
 }
 

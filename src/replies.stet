@@ -41,6 +41,7 @@ pub fn of_dwelling(state: State, dwelling: Str) -> DwellingReply {
 }
 
 pub data InspectionReply { inspector: Text, area: Int, r_before: Int, r_after: Int }
+pub data VoidedReply { inspector: Text, area: Int, r_before: Int, r_after: Int, payout: Int }
 
 pub data ClaimReply {
   id: Int,
@@ -57,6 +58,7 @@ pub data ClaimReply {
   payout: Int,
   inspection: InspectionReply?,
   payment: Text?,
+  voided: List<VoidedReply>,
 }
 
 pub ClaimReply is Json { writes_null = true }
@@ -84,6 +86,13 @@ pub fn of_claim(state: State, viewer: Str, id: Int) -> ClaimReply {
       r_after: found.measured.r_after,
     }),
     payment: row.payment,
+    voided: row.voided.map(undone => VoidedReply {
+      inspector: undone.inspection.inspector,
+      area: undone.inspection.measured.area,
+      r_before: undone.inspection.measured.r_before,
+      r_after: undone.inspection.measured.r_after,
+      payout: undone.payout,
+    }),
   }
 }
 

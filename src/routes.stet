@@ -21,6 +21,7 @@ pub fn add_routes(edit router: http.Router<Text>) {
     group.write("POST /deposits", deposit)
     group.write("POST /claims/:id/cancel", cancel_claim)
     group.write("POST /claims/:id/inspection", inspect_claim)
+    group.write("POST /claims/:id/reopen", reopen_claim)
     group.write("POST /payments", send_payment)
   })
 }
@@ -86,6 +87,20 @@ fn inspect_claim(
   claim_id = input.claim_id(id.read())
   database.write(request, caller.signed_in, (state, tx) => {
     state.inspect(tx.user_id, claim_id, measured)
+    http.json_of(200, replies.of_claim(state, tx.user_id, claim_id))
+  })
+}
+
+// The body is taken only so that one over the limit is refused.
+fn reopen_claim(
+  caller: Caller<Office>,
+  request: Request,
+  _body: http.Body,
+  id: http.Later<Text>,
+) -> Response {
+  claim_id = input.claim_id(id.read())
+  database.write(request, caller.signed_in, (state, tx) => {
+    state.reopen(tx.user_id, claim_id)
     http.json_of(200, replies.of_claim(state, tx.user_id, claim_id))
   })
 }

@@ -6,7 +6,7 @@ import error
 import server/saved_state { Tx }
 import server/store
 import ./callers { role_of }
-import ./claims { Claim, ClaimIndexes, Filter, Inspection, Status, Terms, may_see, no_run }
+import ./claims { Claim, ClaimIndexes, Filter, Inspection, Status, Terms, Voided, may_see, no_run }
 import ./rebate { Element }
 import ./refusal { Refusal }
 import ./replies { ClaimReply }
@@ -17,6 +17,7 @@ const max_deposits = 10_000
 const max_claims = 100_000
 const max_claims_per_contractor = 20_000
 const max_open_claims_per_contractor = 200
+const max_reopenings = 5
 
 // How many waiting claims are read at a time, so that a change doesn't read the whole of a long
 // list.
@@ -152,13 +153,17 @@ fn State.is_at_claim_limit(self, contractor: Str) -> Bool {
       and @claims_in(contractor, :reserved).has(id) == (is_own and row?.status == :reserved)
   }
 
+  @claims.size() >= max_claims
+    or @claims.count_by(it => it.contractor, contractor) >= max_claims_per_contractor
+    or @is_at_open_limit(contractor)
+}
+
+fn State.is_at_open_limit(self, contractor: Str) -> Bool {
   open = [Status.waiting, :reserved].sum(status => {
     @claims.count_by(it => it.contractor_and_status, (contractor, status.name))
   })
 
-  @claims.size() >= max_claims
-    or @claims.count_by(it => it.contractor, contractor) >= max_claims_per_contractor
-    or open >= max_open_claims_per_contractor
+  open >= max_open_claims_per_contractor
 }
 
 // ## Changes
@@ -301,6 +306,31 @@ pub fn State.send_payment(edit self, ref: Ref, total: PaymentTotal) -> Recorded 
   }
 
   :added
+}
+
+// R14.
+pub fn State.reopen(edit self, caller: Str, id: Int) {
+  row = @claim_for(caller, id)
+  inspection = row.inspection else fail Refusal.wrong_state.error()
+  if row.payment is not none { fail Refusal.already_sent.error() }
+
+  // A paid claim has its element to itself.
+  if row.status is :failed and @is_claimed(row.terms.dwelling, row.terms.element) {
+    fail Refusal.duplicate_claim.error()
+  }
+
+  var totals = @dwelling(row.terms.dwelling)
+  if row.terms.amount > totals.room() + row.payout { fail Refusal.dwelling_cap.error() }
+  if @is_at_open_limit(row.terms.contractor) or row.voided.size >= max_reopenings {
+    fail Refusal.limit_reached.error()
+  }
+
+  voided = row.voided + [Voided { inspection, payout: row.payout }]
+  @claims.put(id, Claim { ..row, status: :waiting, payout: 0, inspection: none, voided })
+  @fund.void(row.payout)
+  totals.reopen(row.terms.amount, row.payout)
+  @dwellings.put(row.terms.dwelling, totals)
+  @promote()
 }
 
 // Takes a claim that was open out of the totals, and puts its payout in.
@@ -536,13 +566,14 @@ pub State is saved_state.Stored {
     kept_joins_the_end = tx.keeps_rule("a new claim gets the next id", joins_the_end)
     proved require kept_joins_the_end
 
+    // A failed claim has given up its element, so reopening it is like making a new one.
     is_first_for_element = claims.all_changes(before.claims, (_, old_row, new_row) => {
-      if old_row is not none { return true }
+      if old_row is some(was) and was.status is not :failed { return true }
       new_row is some(row) and not before.is_claimed(row.terms.dwelling, row.terms.element)
     })
 
     kept_is_first_for_element =
-      tx.keeps_rule("a new claim's element has no open or paid claim", is_first_for_element)
+      tx.keeps_rule("a new or reopened claim has its element to itself", is_first_for_element)
     proved require kept_is_first_for_element
 
     steps_allowed = claims.all_changes(before.claims, (_, old_row, new_row) => {
@@ -551,7 +582,7 @@ pub State is saved_state.Stored {
     })
 
     kept_steps_allowed =
-      tx.keeps_rule("a claim only moves forward, and keeps its terms", steps_allowed)
+      tx.keeps_rule("a claim keeps its terms, and takes only the allowed steps", steps_allowed)
     proved require kept_steps_allowed
 
     paid_as_earned = claims.all_changes(before.claims, (_, _, new_row) => {

@@ -104,11 +104,11 @@ test "a new claim can't go to the front of the list, or skip an id" {
 test "an element that's paid for, reserved or waiting can't be claimed again" {
   terms = Terms { ..new_terms(), dwelling: each("H1", "H2", "H3") }
   expect broken_by("bob", state => state.forge(5, Claim { terms }))
-    == "a new claim's element has no open or paid claim"
+    == "a new or reopened claim has its element to itself"
 }
 
 test "a claim's terms are fixed, and so is all of a paid one" {
-  rule = "a claim only moves forward, and keeps its terms"
+  rule = "a claim keeps its terms, and takes only the allowed steps"
   expect broken_by("ann", state => state.edit_claim(3, row => row.terms.contractor = "bob")) == rule
   expect broken_by("inspector2", state => {
     state.edit_claim(1, row => row.inspection = Inspection {
@@ -154,6 +154,7 @@ test "a change is refused if its caller's role doesn't allow it" {
   expect broken_by("inspector1", state => state.cancel("inspector1", 2)) == rule
   for caller in ["ann", "inspector1"] {
     expect broken_by(caller, state => { _ = state.send_payment("r1", 1100) }) == rule
+    expect broken_by(caller, state => state.reopen(caller, 1)) == rule
   }
 }
 
@@ -211,5 +212,37 @@ test "a run never changes, and nor does a claim in it" {
   expect broken_from(sent, "office", state => {
     state.edit_claim(1, row => row.payment = none)
     state.edit_claim(2, row => row.payment = "r1")
-  }) == "a claim only moves forward, and keeps its terms"
+  }) == "a claim keeps its terms, and takes only the allowed steps"
+}
+
+test "an undone inspection has to be kept as it was, for good" {
+  rule = "a claim keeps its terms, and takes only the allowed steps"
+  expect broken_by("office", state => state.reopen("office", 1)) == ""
+  expect broken_by("office", state => {
+    state.reopen("office", 1)
+    state.edit_claim(1, row => row.voided[0].payout = 1)
+  }) == rule
+
+  var reopened = busy_state()
+  reopened.reopen("office", 1)
+  expect broken_from(reopened, "ann", state => {
+    state.cancel("ann", 1)
+    state.edit_claim(1, row => row.voided.clear())
+  }) == rule
+
+  undone = Voided { inspection: Inspection { inspector: "inspector1", measured: work }, payout: 1 }
+  row = Claim { terms: new_terms(), voided: [undone] }
+  expect broken_by("bob", state => state.forge(5, row)) == admission_rule
+}
+
+test "a failed claim can't be reopened once another has its element" {
+  var before = busy_state()
+  before.inspect("inspector1", 2, Measurements { ..work, r_after: 0 })
+  _ = before.submit("bob", "H2", :roof, work)
+
+  // Cancelling the other in the same change gets round the check in `State.reopen`.
+  expect broken_from(before, "office", state => {
+    state.cancel("office", 5)
+    state.reopen("office", 2)
+  }) == "a new or reopened claim has its element to itself"
 }

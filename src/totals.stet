@@ -48,6 +48,13 @@ pub fn Fund.send(edit self, payout: Size) {
   @sent += payout
 }
 
+// Takes back a payout that no run has sent, which becomes available again.
+pub fn Fund.void(edit self, payout: Size) {
+  require payout <= @due()
+
+  @paid -= payout
+}
+
 // R3.
 pub type Dwelling { pub readonly paid: Size = 0, pub readonly held: Size = 0 }
   // No dwelling is ever paid or promised more than its lifetime cap.
@@ -75,6 +82,14 @@ pub fn Dwelling.settle(edit self, amount: Amount, payout: Size) {
 
   @held -= amount
   @paid += payout
+}
+
+// Takes back a payout, and holds its claim's whole amount again.
+pub fn Dwelling.reopen(edit self, amount: Amount, payout: Size) {
+  proved require amount <= @room() + payout
+
+  @paid -= payout
+  @held += amount
 }
 
 // R13. One contractor's claims in one payment run.
