@@ -191,18 +191,65 @@ test "P5: a deposit that races with its own repeats counts once" {
   })
 }
 
+// Leaves claim 1 due, with claims 2 and 3 reserved.
+const due_office: List<Call> = busy_office + [Call.inspect(:inspector1, 1, :small)]
+
+test "P5: a claim that a run and a reopening race for is sent or reopened, and never both" {
+  with_server(() => {
+    calls: List<Call> = [:send_payment(1, :small_roof), :reopen(1), :send_payment(2, :small_roof)]
+    expect race_after(due_office, calls) is [201, 409, 409] | [409, 200, 409] | [409, 409, 201]
+  })
+}
+
+test "P5: a run that races with its own repeat and an inspection takes just what was approved" {
+  with_server(() => {
+    run = Call.send_payment(1, :small_roof)
+    statuses = race_after(due_office, [run, :inspect(:inspector2, 2, :small), run])
+    expect statuses is [201, 200, 200] | [200, 200, 201] | [409, 200, 409]
+  })
+}
+
+test "P5: of a reopening and a new claim that race for one element, exactly one succeeds" {
+  with_server(() => {
+    failed = busy_office + [Call.inspect(:inspector1, 1, :thin)]
+    calls: List<Call> = [:reopen(1), :submit(:bob, 1, :roof, :small)]
+    expect race_after(failed, calls) is [200, 409] | [409, 201]
+  })
+}
+
 type FewCalls = List<Call> where it.size <= 5
 
 test "P5: any calls made at once take effect one at a time" (calls: FewCalls) {
   with_server(() => { _ = race_after(busy_office, calls) })
 }
 
+test "P5: the same holds where claims are due and sent" (calls: FewCalls) {
+  with_server(() => { _ = race_after(paying_office, calls) })
+}
+
 // Each run has another fault during the call, such as a kill, a power loss or a full disk.
+fn expect_whole_or_absent(first: [Call], call: Call) {
+  var before = Model.new()
+  for earlier in first { expect send(earlier) == before.answer(earlier) }
+
+  var after = copy before
+  expected = after.answer(call)
+  expect expected.status < 300
+
+  answer = simulate(() => send(call))
+  expect answer is none or answer == expected
+  power_loss()
+  start([])
+
+  is_absent =
+    answer is none and send(:list(:office, Query {})) == before.answer(:list(:office, Query {}))
+  var model = if is_absent { before } else { after }
+  model.expect_on_server()
+  play(edit model, [:submit(:bob, 2, :floor, :small)])  // This gets the next id.
+}
+
 test "P6: whatever fails, a change is there in full or wasn't acknowledged" {
   with_server(() => {
-    var before = Model.new()
-    for call in busy_office { expect send(call) == before.answer(call) }
-
     // The first three each reserve the two waiting claims.
     call = each(
       Call.deposit(2, :modest),
@@ -210,18 +257,14 @@ test "P6: whatever fails, a change is there in full or wasn't acknowledged" {
       Call.inspect(:inspector1, 1, :small),
       Call.submit(:ann, 2, :wall, :small),
     )
-    var after = copy before
-    expected = after.answer(call)
+    expect_whole_or_absent(busy_office, call)
+  })
+}
 
-    answer = simulate(() => send(call))
-    expect answer is none or answer == expected
-    power_loss()
-    start([])
-
-    is_absent =
-      answer is none and send(:list(:office, Query {})) == before.answer(:list(:office, Query {}))
-    var model = if is_absent { before } else { after }
-    model.expect_on_server()
-    play(edit model, [:submit(:bob, 2, :floor, :small)])  // This gets the next id.
+test "P6: the same holds of a run and of a reopening" {
+  with_server(() => {
+    // The run has two lines, and the reopened claim is reserved again at once.
+    first = due_office + [Call.inspect(:inspector2, 2, :small)]
+    expect_whole_or_absent(first, each(Call.send_payment(1, :two_roofs), Call.reopen(1)))
   })
 }
