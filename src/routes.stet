@@ -16,8 +16,9 @@ pub fn add_routes(edit router: http.Router<Text>) {
   router.read("GET /payments/:ref", show_payment)
   router.write("POST /claims", submit_claim)
 
-  // Each of these may reserve or send 100,000 claims, and R12 makes that one change.
-  router.with(http.Options { cpu: 25s }, group => {
+  // Each of these may reserve or send 100,000 claims, and R12 makes that one change. If they
+  // all have five undone inspections, it takes several times the usual limit on memory.
+  router.with(http.Options { cpu: 25s, memory: 2 << 30 }, group => {
     group.write("POST /deposits", deposit)
     group.write("POST /claims/:id/cancel", cancel_claim)
     group.write("POST /claims/:id/inspection", inspect_claim)

@@ -17,13 +17,14 @@ DEPOSIT_FOR_ALL_BUT_ONE = ("office", "POST /deposits", {"ref": "all", "amount": 
 
 
 def token(name):
-    return f"{name}-0123456789abcdef"
+    return name.ljust(16, "-")
 
 
 @contextmanager
-def server(folder):
-    """Runs the program on a data folder, and ends it with SIGKILL."""
-    tokens = ",".join(f"{name}:{token(name)}" for name in ["office", "inspector"] + CONTRACTORS)
+def server(folder, name_size=0):
+    """Runs the program on a data folder, and ends it with SIGKILL. Names but the office's are padded."""
+    others = [f"{name.ljust(name_size, '_')}:{token(name)}" for name in ["inspector"] + CONTRACTORS]
+    tokens = ",".join([f"office:{token('office')}"] + others)
     env = dict(os.environ, DATA=folder, TOKENS=tokens)
     with open("log", "ab") as log:
         process = subprocess.Popen([os.environ["PROGRAM"]], env=env, stdout=subprocess.PIPE, stderr=log)
@@ -86,16 +87,20 @@ def roof(n):
     return {"dwelling": f"{n:032}", "element": "roof", "area": 1, "r_before": 100, "r_after": 600}
 
 
-def a_kill_leaves_all_of_a_promotion_or_none(folder):
-    """P6, for 99,999 claims at once. The program is killed as soon as it starts to save them."""
+def kill_while_saving(folder, *request):
+    """Kills the program as soon as it starts to save a large change. Returns whether it answered."""
     with server(folder):
         written = bytes_written(folder)
         connection = Connection()
-        connection.send(*DEPOSIT_FOR_ALL_BUT_ONE)
+        connection.send(*request)
         while bytes_written(folder) < written + 100_000 and not select([connection.socket], [], [], 0.001)[0]:
             pass
-        is_answered = bool(select([connection.socket], [], [], 0)[0])
+        return bool(select([connection.socket], [], [], 0)[0])
 
+
+def a_kill_leaves_all_of_a_promotion_or_none(folder):
+    """P6, for 99,999 claims at once."""
+    is_answered = kill_while_saving(folder, *DEPOSIT_FOR_ALL_BUT_ONE)
     with server(folder):
         fund = call("office", "GET /fund")[1]
         found = (fund["deposited"], fund["reserved"], fund["waiting_count"])
@@ -128,6 +133,37 @@ def one_deposit_reserves_the_longest_waiting_list():
         assert call("office", "GET /claims/100000")[1]["status"] == "reserved"
         assert call("office", "POST /claims/100000/cancel")[0] == 200
         assert call(CONTRACTORS[500], "POST /claims", roof(100_000)) == LIMIT_REACHED
+
+
+def one_run_takes_every_claim(folder):
+    """Goes on from the test above, which leaves claims 2 to 99,999 reserved and claim 1 paid."""
+    measured = {"area": 1, "r_before": 100, "r_after": 600}
+    total = 99_999 * 1100
+    run = ("office", "POST /payments", {"ref": "r" * 40, "total": total})
+
+    def inspect(connection, n):
+        assert connection.call("inspector", f"POST /claims/{n + 1}/inspection", measured)[0] == 200
+
+    with server(folder):
+        assert call("office", "POST /claims/1/reopen")[1]["status"] == "reserved"
+        repeat(99_999, inspect)
+
+    is_answered = kill_while_saving(folder, *run)
+    with server(folder):
+        due = call("office", "GET /fund")[1]["due"]
+        assert due == 0 or (due == total and not is_answered)
+        assert len(call("office", "GET /claims?due=true&limit=200")[1]["claims"]) == (200 if due else 0)
+        status, sent = call(*run)
+        assert status == (201 if due else 200)
+        assert sent["total"] == total and sum(line["count"] for line in sent["lines"]) == 99_999
+        assert [line["contractor"] for line in sent["lines"]] == sorted(CONTRACTORS[:500])
+
+    with server(folder):
+        assert call("inspector", f"GET /payments/{'r' * 40}") == (200, sent)
+        assert call(CONTRACTORS[0], f"GET /payments/{'r' * 40}")[1]["lines"] == sent["lines"][:1]
+        assert call("office", "GET /claims?due=true")[1]["claims"] == []
+        assert call("office", f"GET /claims?payment={'r' * 40}&after=99798&limit=200")[1]["next"] == 99_998
+        assert call("office", "POST /claims/99999/reopen") == (409, {"error": "already_sent"})
 
 
 def one_contractor_makes_20_000_claims():
@@ -163,6 +199,8 @@ def the_largest_fund_is_exact():
         assert call("office", "POST /deposits", "x" * 3_000_000)[0] == 413
 
 
-one_deposit_reserves_the_longest_waiting_list()
-one_contractor_makes_20_000_claims()
-the_largest_fund_is_exact()
+if __name__ == "__main__":
+    one_deposit_reserves_the_longest_waiting_list()
+    one_run_takes_every_claim("claims")
+    one_contractor_makes_20_000_claims()
+    the_largest_fund_is_exact()
