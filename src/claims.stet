@@ -37,6 +37,11 @@ pub fn Claim.is_open(self) -> Bool { @status is :waiting | :reserved }
 
 pub fn Claim.is_due(self) -> Bool { @status is :paid and @payment is none }
 
+// What this claim adds to the fund's `due`.
+pub spec fn Claim.due(self) -> Int {
+  if @status is :paid and @payment is none { @payout } else { 0 }
+}
+
 // What this claim adds to the fund's `sent`, and to its run.
 pub fn Claim.sent(self) -> Int {
   if @payment is none { 0 } else { @payout }
@@ -142,8 +147,9 @@ pub ClaimIndexes is store.Indexes<Int, Claim> {
     }
 
     if row.status is :paid {
-      @payment.add(row.payment else no_run)
-      @contractor_and_payment.add((row.terms.contractor, row.payment else no_run))
+      run: Str = row.payment else no_run
+      @payment.add(run)
+      @contractor_and_payment.add((row.terms.contractor, run))
     }
   }
 }

@@ -1,7 +1,8 @@
-// R11: proves that a contractor learns nothing by asking for a claim. Nothing calls this code.
+// R11: proves that a contractor learns nothing by asking for a claim or a run. Nothing calls this
+// code.
 part of state
 
-type Outcome = shown(ClaimReply) | refused(error.Error)
+type Outcome = shown(ClaimReply) | run(PaymentReply) | refused(error.Error)
 
 // What GET /claims/{id} answers, without the position, which R11 says counts everyone's claims.
 fn outcome_of_show(state: State, viewer: Str, id: Int) -> Outcome {
@@ -33,6 +34,32 @@ pub fn hidden_claim_changes_no_reply(
   state.claims.put(id, other)
   after = outcome_of_show(state, viewer, asked_id)
   proof_only(identical(before, after))
+}
+
+// Adding another contractor's line to a run, or changing one, makes no difference to what GET
+// /payments/{ref} answers. So a run with no line for the viewer looks like an unknown one.
+pub fn hidden_line_changes_no_reply(
+  edit state: State,
+  viewer: Str,
+  asked_ref: Str,
+  ref: Str,
+  contractor: Str,
+  other: Line,
+) -> ProofOnly<Bool> fails nothing {
+  claim result
+
+  if viewer == "office" or viewer.starts_with("inspector") or viewer == contractor {
+    return proof_only(true)
+  }
+
+  before = outcome_of_payment(state, viewer, asked_ref)
+  state.lines.put((ref, contractor), other)
+  after = outcome_of_payment(state, viewer, asked_ref)
+  proof_only(identical(before, after))
+}
+
+fn outcome_of_payment(state: State, viewer: Str, ref: Str) -> Outcome {
+  :run(replies.of_payment(state, viewer, ref) catch refusal { return :refused(refusal) })
 }
 
 fn refusal_of_cancel(take state: State, caller: Str, id: Int) -> error.Error? {

@@ -9,7 +9,7 @@ import ./callers { role_of }
 import ./claims { Claim, ClaimIndexes, Filter, Inspection, Status, Terms, Voided, may_see, no_run }
 import ./rebate { Element }
 import ./refusal { Refusal }
-import ./replies { ClaimReply }
+import ./replies { ClaimReply, PaymentReply }
 import ./totals { Dwelling, Fund, Line }
 import ./values { DepositAmount, DwellingRef, Measurements, PaymentTotal, Ref }
 
@@ -102,6 +102,10 @@ pub fn State.dwelling(self, ref: Str) -> Dwelling {
 
 // R11 and R13. Returns the lines of a run that the viewer may see, in byte order of name.
 pub fn State.lines_for(self, viewer: Str, ref: Str) -> List<(Text, Line)> {
+  claim every (contractor, line) in result {
+    @lines.row((ref, contractor)) == some(line) and may_see(viewer, contractor)
+  }
+
   if role_of(viewer) is :contractor {
     own = @lines.get((ref, viewer)) else return []
     return [(viewer, own)]
@@ -135,6 +139,19 @@ fn State.first_waiting(self, most: Int) -> List<(Int, Claim)> {
   @claims.all_with_key(it => it.status, Status.waiting.name).limit(most).to_list()
 }
 
+// Returns the ids of all the due claims, in order.
+fn State.due_ids(self) -> List<Int> {
+  claim every id: Int {
+    result.has(id) == (@claims.row(id) is some(row) and row.is_due())
+  }
+
+  claim every i in 0..result.size {
+    every j in i + 1..result.size { result[i] < result[j] }
+  }
+
+  @claims.all_with_key(it => it.payment, no_run).keys()
+}
+
 fn State.is_claimed(self, dwelling: Str, element: Element) -> Bool {
   claim result == @has_live_claim(dwelling, element)
 
@@ -144,21 +161,27 @@ fn State.is_claimed(self, dwelling: Str, element: Element) -> Bool {
 fn State.is_at_claim_limit(self, contractor: Str) -> Bool {
   claim result == not @has_place_for(contractor)
 
-  // `has_place_for` counts by the indexes, as the code does, so this says what they hold.
+  // `has_place_for` counts by an index, as the code does, so this says what it holds.
   claim every id: Int {
-    row = @claims.row(id)
-    is_own = row is some(found) and found.terms.contractor == contractor
-    @claims_by(contractor).has(id) == is_own
-      and @claims_in(contractor, :waiting).has(id) == (is_own and row?.status == :waiting)
-      and @claims_in(contractor, :reserved).has(id) == (is_own and row?.status == :reserved)
+    @claims_by(contractor).has(id)
+      == (@claims.row(id) is some(row) and row.terms.contractor == contractor)
   }
 
-  @claims.size() >= max_claims
-    or @claims.count_by(it => it.contractor, contractor) >= max_claims_per_contractor
-    or @is_at_open_limit(contractor)
+  own = @claims.count_by(it => it.contractor, contractor)
+  @claims.size() >= max_claims or own >= max_claims_per_contractor or @is_at_open_limit(contractor)
 }
 
 fn State.is_at_open_limit(self, contractor: Str) -> Bool {
+  claim result == (@open_count(contractor) >= 200)
+
+  // So does `open_count`.
+  claim every id: Int {
+    row = @claims.row(id)
+    is_own = row is some(found) and found.terms.contractor == contractor
+    @claims_in(contractor, :waiting).has(id) == (is_own and row?.status == :waiting)
+      and @claims_in(contractor, :reserved).has(id) == (is_own and row?.status == :reserved)
+  }
+
   open = [Status.waiting, :reserved].sum(status => {
     @claims.count_by(it => it.contractor_and_status, (contractor, status.name))
   })
@@ -288,6 +311,33 @@ pub fn State.cancel(edit self, caller: Str, id: Int) {
 
 // R13.
 pub fn State.send_payment(edit self, ref: Ref, total: PaymentTotal) -> Recorded {
+  claim succeeds == match old @payments.row(ref) {
+    some(known) => known == total
+    none => total == old @fund.paid - old @fund.sent
+  }
+
+  claim if succeeds {
+    @payments.row(ref) == some(total) and (result is :added) == (old @payments.row(ref) is none)
+  }
+
+  claim if succeeds and result is :repeated { identical(self, old self) }
+  claim if succeeds and result is :added {
+    every id: Int {
+      if old @claims.row(id) is some(was) and was.status is :paid and was.payment is none {
+        @claims.row(id) == some(Claim { ..was, payment: ref })
+      } else {
+        @claims.row(id) == old @claims.row(id)
+      }
+    }
+  }
+
+  claim if succeeds and result is :added and (old self).due_adds_up() {
+    @due_adds_up() and @fund.sent == @fund.paid
+  }
+
+  claim @fund.deposited == old @fund.deposited and @fund.paid == old @fund.paid
+  claim @fund.reserved == old @fund.reserved and identical(@dwellings, old @dwellings)
+
   if @payments.get(ref) is some(known) {
     if known != total { fail Refusal.ref_conflict.error() }
     return :repeated
@@ -295,7 +345,19 @@ pub fn State.send_payment(edit self, ref: Ref, total: PaymentTotal) -> Recorded 
 
   if total != @fund.due() { fail Refusal.total_mismatch.error() }
   @payments.insert(ref, total)
-  for id in @claims.all_with_key(it => it.payment, no_run).keys() {
+  ids = @due_ids()
+  for at, id in ids {
+    // The claims so far have joined the run, and the rest are untouched.
+    invariant every other: Int {
+      if old @claims.row(other) is some(was) and was.is_due() and at > 0 and other <= ids[at - 1] {
+        @claims.row(other) == some(Claim { ..was, payment: ref })
+      } else {
+        @claims.row(other) == old @claims.row(other)
+      }
+    }
+
+    invariant if (old self).due_adds_up() { @due_adds_up() }
+
     row = @claims.get(id) else panic("an index has a claim that's missing")
     @claims.put(id, Claim { ..row, payment: ref })
     @fund.send(row.payout)
@@ -305,11 +367,29 @@ pub fn State.send_payment(edit self, ref: Ref, total: PaymentTotal) -> Recorded 
     @lines.put((ref, row.terms.contractor), line)
   }
 
+  proof nothing_is_due(self)
   :added
 }
 
 // R14.
 pub fn State.reopen(edit self, caller: Str, id: Int) {
+  claim succeeds
+    == (old @claims.row(id) is some(was)
+      and may_see(caller, was.terms.contractor)
+      and (old self).may_reopen(was))
+  claim if succeeds {
+    old @claims.row(id) is some(was)
+      and @claims.row(id) is some(row)
+      and row.status is :waiting | :reserved
+      and row.terms == was.terms
+      and row.voided.size == was.voided.size + 1
+      and @fund.paid == old @fund.paid - was.payout
+  }
+
+  // In particular, nobody loses a reservation.
+  claim every other: Int { other == id or @at_most_reserves(old self, other) }
+  claim @fund.deposited == old @fund.deposited
+
   row = @claim_for(caller, id)
   inspection = row.inspection else fail Refusal.wrong_state.error()
   if row.payment is not none { fail Refusal.already_sent.error() }
@@ -397,7 +477,7 @@ fn State.promote(edit self) {
   }
 }
 
-// ## Admission, as claims see it
+// ## Admission and reopening, as claims see them
 
 // Someone has an open or paid claim for this element of the dwelling.
 spec fn State.has_live_claim(self, dwelling: Str, element: Element) -> Bool {
@@ -411,8 +491,23 @@ spec fn State.has_live_claim(self, dwelling: Str, element: Element) -> Bool {
 
 // One more claim by this contractor would be within SPEC.md's limits.
 spec fn State.has_place_for(self, contractor: Str) -> Bool {
-  open = @claims_in(contractor, :waiting).size() + @claims_in(contractor, :reserved).size()
-  @claims.size() < 100_000 and @claims_by(contractor).size() < 20_000 and open < 200
+  @claims.size() < 100_000
+    and @claims_by(contractor).size() < 20_000
+    and @open_count(contractor) < 200
+}
+
+// None of R14's refusals applies.
+spec fn State.may_reopen(self, row: Claim) -> Bool {
+  (dwelling, element) = (row.terms.dwelling, row.terms.element)
+  (row.status is :paid or (row.status is :failed and not @has_live_claim(dwelling, element)))
+    and row.payment is none
+    and row.terms.amount <= @dwelling(dwelling).room() + row.payout
+    and @open_count(row.terms.contractor) < 200
+    and row.voided.size < 5
+}
+
+spec fn State.open_count(self, contractor: Str) -> Int {
+  @claims_in(contractor, :waiting).size() + @claims_in(contractor, :reserved).size()
 }
 
 spec fn State.claims_by(self, contractor: Str) -> SpecMap<Int, Claim> {
@@ -458,7 +553,27 @@ spec fn State.head_needs_more(self) -> Bool {
   }
 }
 
-pub proof fn new_state_is_valid() { claim State {}.head_needs_more() }
+// ## Payment runs, as claims see them
+
+// `due` is the sum of the payouts of all the due claims.
+spec fn State.due_adds_up(self) -> Bool { @fund.paid - @fund.sent == @claims.sum(row => row.due()) }
+
+// `paid` equals `due` plus all runs' totals.
+spec fn State.paid_is_due_or_sent(self) -> Bool {
+  @due_adds_up() and @fund.sent == @payments.sum(total => total)
+}
+
+proof fn nothing_is_due(state: State) {
+  require every id: Int {
+    if state.claims.row(id) is some(row) { not row.is_due() }
+  }
+
+  claim state.claims.sum(row => row.due()) == 0
+}
+
+pub proof fn new_state_is_valid() {
+  claim State {}.head_needs_more() and State {}.paid_is_due_or_sent()
+}
 
 // ## Rules
 
@@ -513,11 +628,14 @@ pub State is saved_state.Stored {
 
     runs_are_final = payments.all_old_rows(before.payments, _ => false)
       and lines.all_changes(before.lines, ((ref, _), _, _) => not before.payments.has(ref))
-    tx.guard_rule("a run never changes", runs_are_final)
+    kept_runs_are_final = tx.keeps_rule("a run never changes", runs_are_final)
+    proved require kept_runs_are_final
 
     sent_adds_up =
       claims.total_change(before.claims, row => row.sent()) == i128(fund.sent - before.fund.sent)
-    tx.guard_rule("`due` is the sum of the payouts that no run has taken", sent_adds_up)
+    kept_sent_adds_up =
+      tx.keeps_rule("`due` is the sum of the payouts that no run has taken", sent_adds_up)
+    proved require kept_sent_adds_up
 
     runs_add_up = claims.totals_match(
       before.claims,
@@ -527,6 +645,8 @@ pub State is saved_state.Stored {
       totals_before: before.payments,
       total: total => total,
     )
+
+    // This isn't proved of each run, though `paid_is_due_or_sent` is of them all together.
     tx.guard_rule("a run's total is the sum of its payouts", runs_add_up)
 
     lines_add_up = claims.totals_match(
@@ -537,7 +657,8 @@ pub State is saved_state.Stored {
       totals_before: before.lines,
       total: line => line.total,
     )
-    tx.guard_rule("a line's total is the sum of its payouts", lines_add_up)
+    kept_lines_add_up = tx.keeps_rule("a line's total is the sum of its payouts", lines_add_up)
+    proved require kept_lines_add_up
 
     counts_add_up = claims.totals_match(
       before.claims,
@@ -547,7 +668,8 @@ pub State is saved_state.Stored {
       totals_before: before.lines,
       total: line => line.count,
     )
-    tx.guard_rule("a line's count is the number of its claims", counts_add_up)
+    kept_counts_add_up = tx.keeps_rule("a line's count is the number of its claims", counts_add_up)
+    proved require kept_counts_add_up
 
     starts_as_awarded = claims.all_changes(before.claims, (_, old_row, new_row) => {
       if old_row is not none { return true }
@@ -585,9 +707,10 @@ pub State is saved_state.Stored {
       tx.keeps_rule("a claim keeps its terms, and takes only the allowed steps", steps_allowed)
     proved require kept_steps_allowed
 
-    paid_as_earned = claims.all_changes(before.claims, (_, _, new_row) => {
+    // A claim that only joins a run keeps the payout that was judged when it was inspected.
+    paid_as_earned = claims.all_changes(before.claims, (_, old_row, new_row) => {
       row = new_row else return true
-      row.is_paid_what_it_earned()
+      row.is_paid_what_it_earned() or old_row == some(Claim { ..row, payment: none })
     })
 
     kept_paid_as_earned = tx.keeps_rule("a payout is what the measured work earns", paid_as_earned)
@@ -604,10 +727,11 @@ pub State is saved_state.Stored {
     head_needs_more = head.all(((_, row)) => row.terms.amount > fund.available())
     tx.guard_rule("the first waiting claim needs more than is available", head_needs_more)
 
-    // A change that saves nothing leaves the head as it was, so this is proved from one state to
-    // the next, starting at `new_state_is_valid`.
+    // These depend on rows that a change may not touch, so they're proved from one state to the
+    // next, starting at `new_state_is_valid`.
     if not tx.skips_proof {
       proved require if before.head_needs_more() { after.head_needs_more() and head_needs_more }
+      proved require if before.paid_is_due_or_sent() { after.paid_is_due_or_sent() }
     }
 
     // This isn't proved. A change that breaks it gets 500, and saves nothing.
