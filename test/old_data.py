@@ -1,0 +1,38 @@
+#!/usr/bin/env python3
+"""Opens data that was saved before there were payment runs, and sends and reopens its claims.
+
+before_runs.tar.xz is the data folder that commit 1a5a54a left after a deposit of 3,300 and four
+claims for 1,100, by contractors 0 and 1 in turn. Claims 1 and 2 are paid, 3 has failed and 4 is
+reserved.
+"""
+import sys
+import tarfile
+from pathlib import Path
+
+sys.dont_write_bytecode = True
+from limits import CONTRACTORS, call, server
+
+
+def listed(name, query):
+    return [claim["id"] for claim in call(name, f"GET /claims?{query}")[1]["claims"]]
+
+
+with tarfile.open(Path(__file__).resolve().parent / "before_runs.tar.xz") as archive:
+    archive.extractall()
+
+with server("data"):
+    claims = call("office", "GET /claims")[1]["claims"]
+    assert [claim["status"] for claim in claims] == ["paid", "paid", "failed", "reserved"]
+    assert all(claim["payment"] is None and claim["voided"] == [] for claim in claims)
+    assert call("office", "GET /fund")[1]["due"] == 2200
+    assert listed("office", "due=true") == [1, 2] and listed(CONTRACTORS[1], "due=true") == [2]
+
+    assert call("office", "POST /claims/3/reopen")[1]["status"] == "waiting"
+    assert call("office", "POST /claims/2/reopen")[1]["voided"][0]["payout"] == 1100
+    status, run = call("office", "POST /payments", {"ref": "first", "total": 1100})
+    assert (status, run["lines"]) == (201, [{"contractor": CONTRACTORS[0], "count": 1, "total": 1100}])
+
+with server("data"):
+    fund = {"deposited": 3300, "paid": 1100, "due": 0, "reserved": 2200, "available": 0, "waiting_count": 1}
+    assert call("office", "GET /fund") == (200, fund)
+    assert listed("office", "payment=first") == [1] and listed("office", "status=reserved") == [2, 4]
