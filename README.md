@@ -57,7 +57,7 @@ A change that broke one of these would be refused, and would save nothing.
 - That just the well-formed tokens in TOKENS sign in, and that each route refuses strangers and the wrong roles, whether it's called directly or through a proxy.
 - Callers acting at once (P5), including a run and a reopening that race for one claim.
 - Kills, power losses and disk faults (P6), including during a run, a reopening and a promotion of 70 claims.
-- The limits at their real size. test/limits.py fills the built program to those on deposits and claims, and kills it while it reserves 99,999 claims and while it sends them. slow/largest_claims.py reserves and sends as many with five undone inspections each. It takes five minutes, so the gate leaves it out.
+- The limits at their real size. test/limits.py fills the built program to those on deposits and claims, and kills it while it reserves 99,999 claims. test/largest_run.py kills it while it sends 100,000. slow/largest_claims.py reserves and sends 99,999 with five undone inspections each. It takes five minutes, so the gate leaves it out.
 - That data from before payment runs opens, with its paid claims due (test/old_data.py).
 
 ## Where things are

@@ -135,37 +135,6 @@ def one_deposit_reserves_the_longest_waiting_list():
         assert call(CONTRACTORS[500], "POST /claims", roof(100_000)) == LIMIT_REACHED
 
 
-def one_run_takes_every_claim(folder):
-    """Goes on from the test above, which leaves claims 2 to 99,999 reserved and claim 1 paid."""
-    measured = {"area": 1, "r_before": 100, "r_after": 600}
-    total = 99_999 * 1100
-    run = ("office", "POST /payments", {"ref": "r" * 40, "total": total})
-
-    def inspect(connection, n):
-        assert connection.call("inspector", f"POST /claims/{n + 1}/inspection", measured)[0] == 200
-
-    with server(folder):
-        assert call("office", "POST /claims/1/reopen")[1]["status"] == "reserved"
-        repeat(99_999, inspect)
-
-    is_answered = kill_while_saving(folder, *run)
-    with server(folder):
-        due = call("office", "GET /fund")[1]["due"]
-        assert due == 0 or (due == total and not is_answered)
-        assert len(call("office", "GET /claims?due=true&limit=200")[1]["claims"]) == (200 if due else 0)
-        status, sent = call(*run)
-        assert status == (201 if due else 200)
-        assert sent["total"] == total and sum(line["count"] for line in sent["lines"]) == 99_999
-        assert [line["contractor"] for line in sent["lines"]] == sorted(CONTRACTORS[:500])
-
-    with server(folder):
-        assert call("inspector", f"GET /payments/{'r' * 40}") == (200, sent)
-        assert call(CONTRACTORS[0], f"GET /payments/{'r' * 40}")[1]["lines"] == sent["lines"][:1]
-        assert call("office", "GET /claims?due=true")[1]["claims"] == []
-        assert call("office", f"GET /claims?payment={'r' * 40}&after=99798&limit=200")[1]["next"] == 99_998
-        assert call("office", "POST /claims/99999/reopen") == (409, {"error": "already_sent"})
-
-
 def one_contractor_makes_20_000_claims():
     def submit_and_cancel(connection, n):
         status, claim = connection.call(CONTRACTORS[0], "POST /claims", roof(n))
@@ -201,6 +170,5 @@ def the_largest_fund_is_exact():
 
 if __name__ == "__main__":
     one_deposit_reserves_the_longest_waiting_list()
-    one_run_takes_every_claim("claims")
     one_contractor_makes_20_000_claims()
     the_largest_fund_is_exact()
