@@ -1,26 +1,35 @@
 # Notes
 
 ## Open questions
-None.
+1. What should a correction do if the right dwelling already has an open or paid claim for that
+   element, or has less room than the claim's amount? The ticket names no refusal for either, but
+   accepting would break rule 2, and cutting the amount would break rule 10. So it's refused, with
+   409 `duplicate_claim` or else `dwelling_cap`, as a reopening is (R15). The office can still cancel
+   one of the claims.
 
 ## Rules that must always hold
 1. The office never promises or pays more money than was deposited, and no cent goes missing.
 2. No dwelling gets more than its lifetime cap, or is paid twice for one element. A claim starts out
-   open, with the quote of R1 and the amount of R4. Reopening is no way round this rule or the first.
+   open, with the quote of R1 and the amount of R4. Reopening or correcting a claim is no way round
+   this rule or the first.
 3. Nobody jumps the waiting list, and nobody is kept waiting at its head when the money is there.
    A reopened claim takes its place by id, and nobody loses a reservation to it.
 4. A contractor is paid what the measured work earns, up to the amount reserved, and only once. A
    claim that's paid, failed or cancelled never changes, except to join a payment run or be reopened.
    An inspection that's undone stays in its claim's `voided` for good.
 5. A deposit counts once, however often it's sent.
-6. Only the office deposits, makes payment runs and reopens, and only inspectors inspect. A contractor
-   can't see or cancel another's claim, or see another's line in a run. It learns of another's claim
-   only through ids, totals, positions, promotions and R4's refusals.
+6. Only the office deposits, makes payment runs, reopens and corrects, and only inspectors inspect. A
+   contractor can't see or cancel another's claim, or see another's line in a run. It learns of
+   another's claim only through ids, totals, positions, promotions and R4's refusals.
 7. A change that was acknowledged is never lost, and none is ever half done.
 8. Every payout is due or in exactly one run, so `paid` equals `due` plus all runs' totals.
 9. A run, and every claim in it, never changes afterwards.
+10. A correction changes nothing about its claim but the dwelling. It changes no total of the fund
+    and no other claim, so nobody gains or loses a place or a reservation by it.
 
 ## Other rules
+- An amount that R4 cut to a mistyped dwelling's room stays cut after a correction.
+- No record is kept of the dwelling that a claim had before a correction.
 - An `idempotency-key` header is ignored. A repeated call is judged by SPEC.md's rules alone.
 - `-0` is the number 0, and `after` and `limit` may have leading zeros. A body that begins with a
   byte-order mark gets `bad_json`.
