@@ -32,6 +32,7 @@ fn set_up_contractor(name: Str) -> Customer {
       "POST /deposits",
       "POST /claims/:id/inspection",
       "POST /claims/:id/reopen",
+      "POST /claims/:id/dwelling",
       "POST /payments",
     ],
     refused: [

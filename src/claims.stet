@@ -6,7 +6,7 @@ import ./values { AfterId, DwellingRef, Measurements, PageSize, Ref }
 
 pub type Status = waiting | reserved | paid | failed | cancelled
 
-// The part of a claim that's fixed once it's accepted.
+// The part of a claim that's fixed once it's accepted, except that R15 can correct the dwelling.
 pub data Terms {
   contractor: Text,
   dwelling: DwellingRef,
@@ -80,9 +80,14 @@ fn Claim.reopens_as(self, next: Claim) -> Bool {
     and next.voided == @voided + [Voided { inspection, payout: @payout }]
 }
 
+// R15, stated of a claim whose dwelling has just been changed.
+fn Claim.is_corrected_as(self, next: Claim) -> Bool {
+  @is_open() and next == Claim { ..self, terms: Terms { ..@terms, dwelling: next.terms.dwelling } }
+}
+
 // R9, and the order of the statuses.
 pub fn Claim.may_become(self, next: Claim) -> Bool {
-  if next.terms != @terms { return false }
+  if next.terms != @terms { return @is_corrected_as(next) }
   if @reopens_as(next) { return true }
   next.voided == @voided and match @status {
     :waiting => next.status is :reserved | :cancelled
@@ -96,7 +101,7 @@ pub fn Claim.may_become(self, next: Claim) -> Bool {
 pub fn Claim.may_be_saved_by(self, caller: Str, old_row: Claim?) -> Bool {
   role = role_of(caller)
   was = old_row else return role is :contractor and caller == @terms.contractor
-  if not was.is_open() { return role is :office }
+  if not was.is_open() or was.terms.dwelling != @terms.dwelling { return role is :office }
   match @status {
     :waiting | :reserved => true  // Anyone's call may free the money for it.
     :paid | :failed => role is :inspector and @inspection?.inspector == caller

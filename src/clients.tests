@@ -54,6 +54,10 @@ pub fn inspect(name: Str, id: Int, area: Int, r_before: Int, r_after: Int) -> Re
 
 pub fn reopen(id: Int) -> Reply { client("office").post("/claims/{id}/reopen", "") }
 
+pub fn correct(id: Int, dwelling: Str) -> Reply {
+  client("office").post("/claims/{id}/dwelling", json.object().put("dwelling", dwelling).finish())
+}
+
 pub fn send_payment(ref: Str, total: Int) -> Reply {
   client("office").post("/payments", json.object().put("ref", ref).put("total", total).finish())
 }

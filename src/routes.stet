@@ -15,6 +15,7 @@ pub fn add_routes(edit router: http.Router<Text>) {
   router.read("GET /dwellings/:dwelling", show_dwelling)
   router.read("GET /payments/:ref", show_payment)
   router.write("POST /claims", submit_claim)
+  router.write("POST /claims/:id/dwelling", correct_dwelling)
 
   // Each of these may reserve or send 100,000 claims, and R12 makes that one change. If they
   // all have five undone inspections, it takes several times the usual limit on memory.
@@ -102,6 +103,21 @@ fn reopen_claim(
   claim_id = input.claim_id(id.read())
   database.write(request, caller.signed_in, (state, tx) => {
     state.reopen(tx.user_id, claim_id)
+    http.json_of(200, replies.of_claim(state, tx.user_id, claim_id))
+  })
+}
+
+fn correct_dwelling(
+  caller: Caller<Office>,
+  request: Request,
+  body: http.Body,
+  id: http.Later<Text>,
+) -> Response {
+  fields = Fields.read(body, ["dwelling"])
+  dwelling = valid(DwellingRef.of(fields.text("dwelling")))
+  claim_id = input.claim_id(id.read())
+  database.write(request, caller.signed_in, (state, tx) => {
+    state.correct_dwelling(tx.user_id, claim_id, dwelling)
     http.json_of(200, replies.of_claim(state, tx.user_id, claim_id))
   })
 }

@@ -71,6 +71,7 @@ table Probe    | method: Str | path: Str              | office: u16 | contractor
   cancel       | "POST"      | "/claims/1/cancel"     | 404         | 404             | 403
   inspect      | "POST"      | "/claims/1/inspection" | 403         | 403             | 400
   reopen       | "POST"      | "/claims/1/reopen"     | 404         | 403             | 403
+  correct      | "POST"      | "/claims/1/dwelling"   | 400         | 403             | 403
   dwelling     | "GET"       | "/dwellings/H1"        | 200         | 200             | 200
   send_payment | "POST"      | "/payments"            | 400         | 403             | 403
   show_payment | "GET"       | "/payments/r1"         | 404         | 404             | 404

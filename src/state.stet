@@ -413,6 +413,23 @@ pub fn State.reopen(edit self, caller: Str, id: Int) {
   @promote()
 }
 
+// R15. It frees no money, so there's nothing to promote.
+pub fn State.correct_dwelling(edit self, caller: Str, id: Int, dwelling: DwellingRef) {
+  row = @claim_for(caller, id)
+  if not row.is_open() { fail Refusal.wrong_state.error() }
+  if dwelling == row.terms.dwelling { return }
+  if @is_claimed(dwelling, row.terms.element) { fail Refusal.duplicate_claim.error() }
+
+  var corrected = @dwelling(dwelling), mistyped = @dwelling(row.terms.dwelling)
+  if row.terms.amount > corrected.room() { fail Refusal.dwelling_cap.error() }
+
+  @claims.put(id, Claim { ..row, terms: Terms { ..row.terms, dwelling } })
+  mistyped.settle(row.terms.amount, 0)
+  @dwellings.put(row.terms.dwelling, mistyped)
+  corrected.hold(row.terms.amount)
+  @dwellings.put(dwelling, corrected)
+}
+
 // Takes a claim that was open out of the totals, and puts its payout in.
 fn State.settle_totals(edit self, was: Claim, payout: Size) {
   proved require payout <= was.terms.amount
@@ -688,14 +705,20 @@ pub State is saved_state.Stored {
     kept_joins_the_end = tx.keeps_rule("a new claim gets the next id", joins_the_end)
     proved require kept_joins_the_end
 
-    // A failed claim has given up its element, so reopening it is like making a new one.
+    // A failed claim has given up its element, so reopening it is like making a new one. So is
+    // moving a claim to another dwelling.
     is_first_for_element = claims.all_changes(before.claims, (_, old_row, new_row) => {
-      if old_row is some(was) and was.status is not :failed { return true }
-      new_row is some(row) and not before.is_claimed(row.terms.dwelling, row.terms.element)
+      row = new_row else return true
+      keeps_its_element = old_row is some(was)
+        and was.status is not :failed
+        and was.terms.dwelling == row.terms.dwelling
+      keeps_its_element or not before.is_claimed(row.terms.dwelling, row.terms.element)
     })
 
-    kept_is_first_for_element =
-      tx.keeps_rule("a new or reopened claim has its element to itself", is_first_for_element)
+    kept_is_first_for_element = tx.keeps_rule(
+      "a new, reopened or corrected claim has its element to itself",
+      is_first_for_element,
+    )
     proved require kept_is_first_for_element
 
     steps_allowed = claims.all_changes(before.claims, (_, old_row, new_row) => {
@@ -703,8 +726,7 @@ pub State is saved_state.Stored {
       new_row is some(row) and (row == was or was.may_become(row))
     })
 
-    kept_steps_allowed =
-      tx.keeps_rule("a claim keeps its terms, and takes only the allowed steps", steps_allowed)
+    kept_steps_allowed = tx.keeps_rule("a claim takes only the allowed steps", steps_allowed)
     proved require kept_steps_allowed
 
     // A claim that only joins a run keeps the payout that was judged when it was inspected.
@@ -716,9 +738,12 @@ pub State is saved_state.Stored {
     kept_paid_as_earned = tx.keeps_rule("a payout is what the measured work earns", paid_as_earned)
     proved require kept_paid_as_earned
 
+    // A claim that was already reserved keeps its reservation when it's corrected, even if an
+    // earlier one has been reopened since and is waiting.
     head = after.first_waiting(1)
-    in_turn = claims.all_changes(before.claims, (id, _, row) => {
-      row?.status != :reserved or head.all(((head_id, _)) => id < head_id)
+    in_turn = claims.all_changes(before.claims, (id, old_row, new_row) => {
+      is_newly_reserved = new_row?.status == :reserved and old_row?.status != :reserved
+      not is_newly_reserved or head.all(((head_id, _)) => id < head_id)
     })
 
     kept_in_turn = tx.keeps_rule("nobody jumps the waiting list", in_turn)

@@ -104,11 +104,11 @@ test "a new claim can't go to the front of the list, or skip an id" {
 test "an element that's paid for, reserved or waiting can't be claimed again" {
   terms = Terms { ..new_terms(), dwelling: each("H1", "H2", "H3") }
   expect broken_by("bob", state => state.forge(5, Claim { terms }))
-    == "a new or reopened claim has its element to itself"
+    == "a new, reopened or corrected claim has its element to itself"
 }
 
 test "a claim's terms are fixed, and so is all of a paid one" {
-  rule = "a claim keeps its terms, and takes only the allowed steps"
+  rule = "a claim takes only the allowed steps"
   expect broken_by("ann", state => state.edit_claim(3, row => row.terms.contractor = "bob")) == rule
   expect broken_by("inspector2", state => {
     state.edit_claim(1, row => row.inspection = Inspection {
@@ -212,11 +212,11 @@ test "a run never changes, and nor does a claim in it" {
   expect broken_from(sent, "office", state => {
     state.edit_claim(1, row => row.payment = none)
     state.edit_claim(2, row => row.payment = "r1")
-  }) == "a claim keeps its terms, and takes only the allowed steps"
+  }) == "a claim takes only the allowed steps"
 }
 
 test "an undone inspection has to be kept as it was, for good" {
-  rule = "a claim keeps its terms, and takes only the allowed steps"
+  rule = "a claim takes only the allowed steps"
   expect broken_by("office", state => state.reopen("office", 1)) == ""
   expect broken_by("office", state => {
     state.reopen("office", 1)
@@ -244,5 +244,49 @@ test "a failed claim can't be reopened once another has its element" {
   expect broken_from(before, "office", state => {
     state.cancel("office", 5)
     state.reopen("office", 2)
-  }) == "a new or reopened claim has its element to itself"
+  }) == "a new, reopened or corrected claim has its element to itself"
+}
+
+// Moves an open claim without `State.correct_dwelling`, and keeps the totals in step with it.
+fn State.move_claim(edit self, id: Int, dwelling: DwellingRef) {
+  row = @claim_for("office", id)
+  var from = @dwelling(row.terms.dwelling), to = @dwelling(dwelling)
+  from.settle(row.terms.amount, 0)
+  to.hold(row.terms.amount)
+  @dwellings.put(row.terms.dwelling, from)
+  @dwellings.put(dwelling, to)
+  @edit_claim(id, moved => moved.terms.dwelling = dwelling)
+}
+
+test "only the office can move a reserved or waiting claim" {
+  id = each(2, 3)
+  expect broken_by("office", state => state.move_claim(id, "H9")) == ""
+  for caller in ["ann", "bob", "inspector1"] {
+    expect broken_by(caller, state => state.move_claim(id, "H9"))
+      == "a caller does only what their role allows"
+  }
+}
+
+test "a claim can't be moved to where its element is paid for, reserved or waiting" {
+  expect broken_by("office", state => state.move_claim(4, each("H1", "H2", "H3")))
+    == "a new, reopened or corrected claim has its element to itself"
+}
+
+test "a correction changes nothing else about its claim, and is only for an open one" {
+  rule = "a claim takes only the allowed steps"
+  expect broken_by("office", state => {
+    state.move_claim(3, "H9")
+    state.edit_claim(3, row => row.terms.quote = 1101)
+  }) == rule
+
+  expect broken_by("office", state => {
+    state.move_claim(3, "H9")
+    state.cancel("office", 3)
+  }) == rule
+
+  var cancelled = busy_state()
+  cancelled.cancel("ann", 3)
+  expect broken_from(cancelled, "office", state => {
+    state.edit_claim(3, row => row.terms.dwelling = "H9")
+  }) == rule
 }

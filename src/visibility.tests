@@ -23,6 +23,9 @@ fn expect_hidden(cents: Int, first: concurrent fn() -> Reply, second: concurrent
     _ = client("bob").post("/payments", `{"ref":"r1","total":2200}`)
     _ = client("bob").get("/payments/r1")
     _ = client("bob").post("/claims/2/reopen", "")
+    for id in 1..=2 {
+      _ = client("bob").post("/claims/{id}/dwelling", `{"dwelling":"H2"}`)
+    }
 
     worlds.also_get(["/claims/2", "/dwellings/H2", "/claims?limit=1", "/claims?after=1&limit=1"])
     worlds.also_get(["waiting", "reserved", "paid", "failed", "cancelled"].map(status => {
@@ -99,6 +102,7 @@ test "Bob can't tell whose claims a run took besides his own, or that there's a 
 
     _ = cancel("bob", 2)
     _ = client("bob").post("/claims/2/reopen", "")
+    _ = client("bob").post("/claims/2/dwelling", `{"dwelling":"H3"}`)
     _ = client("bob").post("/payments", `{"ref":"r2","total":1100}`)
     worlds.also_get(["/payments/r1", "/payments/r2"])
     worlds.also_get(
