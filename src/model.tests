@@ -58,6 +58,7 @@ pub type Call =
   | cancel(Canceller, Id)
   | inspect(Inspector, Id, Job)
   | reopen(Id)
+  | correct(Id, Home)
   | send_payment(RefNumber, Total)
   | fund
   | dwelling(Home)
@@ -96,6 +97,7 @@ pub fn send(call: Call) -> Answer? {
     :cancel(who, id) => clients.cancel(who.name, id)
     :inspect(who, id, job) => clients.inspect(who.name, id, job.area, job.r_before, job.r_after)
     :reopen(id) => clients.reopen(id)
+    :correct(id, home) => clients.correct(id, "H{home}")
     :send_payment(ref, total) => clients.send_payment("d{ref}", total.cents)
     :fund => client("ann").get("/fund")
     :dwelling(home) => client("bob").get("/dwellings/H{home}")
@@ -213,6 +215,7 @@ pub fn Model.answer(edit self, call: Call) -> Answer {
     :cancel(who, id) => @cancel(who, id)
     :inspect(who, id, job) => @inspect(who, id, job)
     :reopen(id) => @reopen(id)
+    :correct(id, home) => @correct(id, home)
     :send_payment(ref, total) => @send_payment(ref, total.cents)
     :fund => {
       body = json.object()
@@ -330,6 +333,24 @@ fn Model.reopen(edit self, id: Int) -> Answer {
   e.payout = 0
   e.inspected = none
   @promote()
+  Answer { status: 200, body: @claim_json(id) }
+}
+
+// This moves the claim as the ticket says, and then refuses if that did a harm which NOTES.md's
+// second rule forbids.
+fn Model.correct(edit self, id: Int, home: Int) -> Answer {
+  if id > @entries.size { return refused(404, "not_found") }
+  if not @entries[id - 1].is_open() { return refused(409, "wrong_state") }
+
+  var moved = copy self
+  moved.entries[id - 1].home = home
+  rivals = moved.entries.filter(e => e.home == home and e.part == @entries[id - 1].part)
+  if rivals.count(e => e.is_open() or e.status == "paid") > 1 {
+    return refused(409, "duplicate_claim")
+  }
+
+  if moved.room_at(home) < 0 { return refused(409, "dwelling_cap") }
+  @entries = moved.entries
   Answer { status: 200, body: @claim_json(id) }
 }
 

@@ -63,7 +63,18 @@ const paying_office: List<Call> = [
   :submit(:bob, 2, :floor, :small),
 ]
 
-type Start = empty | busy | varied | paying
+// Leaves claim 1 reopened and waiting, while claims 2 and 3 are reserved. Dwelling 2 has no room
+// for claim 1, and dwelling 1 has room for claim 2 or claim 3, but not for both.
+const reopened_office: List<Call> = [
+  :deposit(1, :one_cap),
+  :submit(:ann, 1, :roof, :small),
+  :inspect(:inspector1, 1, :thin),
+  :submit(:bob, 2, :wall, :large),
+  :submit(:ann, 2, :floor, :small),
+  :reopen(1),
+]
+
+type Start = empty | busy | varied | paying | reopened
 
 test "P4: replies agree with the model" (start_at: Start, calls: Calls) {
   with_server(() => {
@@ -73,6 +84,7 @@ test "P4: replies agree with the model" (start_at: Start, calls: Calls) {
       :busy => play(edit model, busy_office)
       :varied => play(edit model, varied_office)
       :paying => play(edit model, paying_office)
+      :reopened => play(edit model, reopened_office)
     }
 
     play(edit model, calls)
@@ -81,6 +93,16 @@ test "P4: replies agree with the model" (start_at: Start, calls: Calls) {
       for ref in 1..=4 {
         expect send(:payment(who, ref)) == model.answer(:payment(who, ref))
       }
+    }
+  })
+}
+
+test "P4: each correction of each claim agrees with the model" {
+  with_server(() => {
+    var model = Model.new()
+    play(edit model, each(busy_office, varied_office, paying_office, reopened_office))
+    for home in [1, 2, 1] {
+      for id in 1..=5 { play(edit model, [:correct(id, home)]) }
     }
   })
 }
@@ -217,6 +239,26 @@ test "P5: of a reopening and a new claim that race for one element, exactly one 
   })
 }
 
+test "P5: of two corrections that race for one dwelling's room, exactly one succeeds" {
+  with_server(() => {
+    expect race_after(reopened_office, [:correct(2, 1), :correct(3, 1)]).sorted() == [200, 409]
+  })
+}
+
+test "P5: of a correction and a new claim that race for one element, exactly one succeeds" {
+  with_server(() => {
+    calls: List<Call> = [:correct(3, 2), :submit(:ann, 2, :floor, :small)]
+    expect race_after(busy_office, calls) is [200, 409] | [409, 201]
+  })
+}
+
+test "P5: a payout that races with a correction counts at the dwelling that its claim shows" {
+  with_server(() => {
+    calls: List<Call> = [:correct(3, 1), :inspect(:inspector1, 3, :small), :correct(3, 1)]
+    expect race_after(reopened_office, calls) is [_, 200, _]
+  })
+}
+
 type FewCalls = List<Call> where it.size <= 5
 
 test "P5: any calls made at once take effect one at a time" (calls: FewCalls) {
@@ -266,5 +308,11 @@ test "P6: the same holds of a run and of a reopening" {
     // The run has two lines, and the reopened claim is reserved again at once.
     first = due_office + [Call.inspect(:inspector2, 2, :small)]
     expect_whole_or_absent(first, each(Call.send_payment(1, :two_roofs), Call.reopen(1)))
+  })
+}
+
+test "P6: the same holds of a correction" {
+  with_server(() => {
+    expect_whole_or_absent(busy_office + [Call.submit(:ann, 1, :wall, :small)], Call.correct(4, 2))
   })
 }
