@@ -41,6 +41,9 @@ with server("largest", NAME_SIZE):
     repeat(COUNT, lambda connection, n: reopen(connection, n + 1))
     assert call("office", "GET /fund")[1]["waiting_count"] == COUNT
 
+    moved = call("office", f"POST /claims/{COUNT}/dwelling", {"dwelling": "Z" * 32})[1]
+    assert (moved["dwelling"], moved["position"], len(moved["voided"])) == ("Z" * 32, COUNT, 5)
+
 with server("largest", NAME_SIZE):
     assert call("office", "POST /deposits", {"ref": "rest", "amount": 1100 * COUNT})[0] == 201
     assert call("office", "GET /fund")[1]["waiting_count"] == 0

@@ -119,6 +119,13 @@ def one_deposit_reserves_the_longest_waiting_list():
         assert [claim["position"] for claim in page["claims"]] == list(range(99_800, 100_000))
         assert page["next"] == 99_999
 
+        # The limit on claims doesn't stop a correction, and the last claim keeps its place.
+        last = call("office", "GET /claims/100000")[1]
+        taken = {"dwelling": page["claims"][0]["dwelling"]}
+        assert call("office", "POST /claims/100000/dwelling", taken) == (409, {"error": "duplicate_claim"})
+        free = {"dwelling": "Z" * 32}
+        assert call("office", "POST /claims/100000/dwelling", free) == (200, {**last, **free})
+
     shutil.copytree("claims", "killed")
     a_kill_leaves_all_of_a_promotion_or_none("killed")
 
@@ -131,6 +138,7 @@ def one_deposit_reserves_the_longest_waiting_list():
         measured = {"area": 1, "r_before": 101, "r_after": 600}
         assert call("inspector", "POST /claims/1/inspection", measured)[1]["payout"] == 1097
         assert call("office", "GET /claims/100000")[1]["status"] == "reserved"
+        assert call("office", f"GET /dwellings/{free['dwelling']}")[1]["held"] == 1100
         assert call("office", "POST /claims/100000/cancel")[0] == 200
         assert call(CONTRACTORS[500], "POST /claims", roof(100_000)) == LIMIT_REACHED
 

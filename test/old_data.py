@@ -1,5 +1,5 @@
 #!/usr/bin/env python3
-"""Opens data that was saved before there were payment runs, and sends and reopens its claims.
+"""Opens data that was saved before there were payment runs, and corrects, sends and reopens its claims.
 
 before_runs.tar.xz is the data folder that commit 1a5a54a left after a deposit of 3,300 and four
 claims for 1,100, by contractors 0 and 1 in turn. Claims 1 and 2 are paid, 3 has failed and 4 is
@@ -27,6 +27,9 @@ with server("data"):
     assert call("office", "GET /fund")[1]["due"] == 2200
     assert listed("office", "due=true") == [1, 2] and listed(CONTRACTORS[1], "due=true") == [2]
 
+    corrected = call("office", "POST /claims/4/dwelling", {"dwelling": "NEW"})
+    assert corrected == (200, dict(claims[3], dwelling="NEW"))
+
     assert call("office", "POST /claims/3/reopen")[1]["status"] == "waiting"
     assert call("office", "POST /claims/2/reopen")[1]["voided"][0]["payout"] == 1100
     status, run = call("office", "POST /payments", {"ref": "first", "total": 1100})
@@ -36,3 +39,6 @@ with server("data"):
     fund = {"deposited": 3300, "paid": 1100, "due": 0, "reserved": 2200, "available": 0, "waiting_count": 1}
     assert call("office", "GET /fund") == (200, fund)
     assert listed("office", "payment=first") == [1] and listed("office", "status=reserved") == [2, 4]
+    assert call("office", "GET /claims/4") == corrected
+    assert call("office", "GET /dwellings/NEW")[1]["held"] == 1100
+    assert call("office", f"GET /dwellings/{claims[3]['dwelling']}")[1]["held"] == 0
