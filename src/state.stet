@@ -415,6 +415,33 @@ pub fn State.reopen(edit self, caller: Str, id: Int) {
 
 // R15. It frees no money, so there's nothing to promote.
 pub fn State.correct_dwelling(edit self, caller: Str, id: Int, dwelling: DwellingRef) {
+  claim succeeds
+    == (old @claims.row(id) is some(was)
+      and may_see(caller, was.terms.contractor)
+      and (old self).may_correct(was, dwelling))
+  claim if succeeds and old @claims.row(id) is some(was) {
+    @claims.row(id) == some(Claim { ..was, terms: Terms { ..was.terms, dwelling } })
+  }
+
+  claim if old @claims.row(id)?.terms.dwelling == dwelling { identical(self, old self) }
+
+  // The amount leaves the mistyped dwelling for the corrected one, and no other is touched.
+  claim if succeeds and old @claims.row(id) is some(was) {
+    every ref: Text {
+      gained = if ref == dwelling { was.terms.amount } else { 0 }
+      freed = if ref == was.terms.dwelling { was.terms.amount } else { 0 }
+      @dwelling(ref).held == (old self).dwelling(ref).held + gained - freed
+        and @dwelling(ref).paid == (old self).dwelling(ref).paid
+    }
+  }
+
+  // Nobody gains or loses money, a place or a reservation.
+  claim identical(@fund, old @fund)
+  claim every other: Int { other == id or @claims.row(other) == old @claims.row(other) }
+  claim every each_id: Int {
+    @claims.row(each_id)?.status == old @claims.row(each_id)?.status
+  }
+
   row = @claim_for(caller, id)
   if not row.is_open() { fail Refusal.wrong_state.error() }
   if dwelling == row.terms.dwelling { return }
@@ -494,7 +521,7 @@ fn State.promote(edit self) {
   }
 }
 
-// ## Admission and reopening, as claims see them
+// ## Admission, reopening and correcting, as claims see them
 
 // Someone has an open or paid claim for this element of the dwelling.
 spec fn State.has_live_claim(self, dwelling: Str, element: Element) -> Bool {
@@ -521,6 +548,14 @@ spec fn State.may_reopen(self, row: Claim) -> Bool {
     and row.terms.amount <= @dwelling(dwelling).room() + row.payout
     and @open_count(row.terms.contractor) < 200
     and row.voided.size < 5
+}
+
+// None of R15's refusals applies.
+spec fn State.may_correct(self, row: Claim, dwelling: Str) -> Bool {
+  row.status is :waiting | :reserved
+    and (dwelling == row.terms.dwelling
+      or (not @has_live_claim(dwelling, row.terms.element)
+        and row.terms.amount <= @dwelling(dwelling).room()))
 }
 
 spec fn State.open_count(self, contractor: Str) -> Int {
