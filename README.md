@@ -1,6 +1,6 @@
 # Retrofit Rebate Reservation Office
 
-An HTTP service that shares out a limited fund for home insulation. The office deposits money, contractors reserve a rebate before they start work, and inspectors record what was installed, which fixes the payout. The office sends payouts in payment runs, and until then it can reopen a wrong inspection. SPEC.md has the routes and the rules, and NOTES.md has what it leaves open.
+An HTTP service that shares out a limited fund for home insulation. The office deposits money, contractors reserve a rebate before they start work, and inspectors record what was installed, which fixes the payout. While a claim is open, the office can correct its dwelling. The office sends payouts in payment runs, and until then it can reopen a wrong inspection. SPEC.md has the routes and the rules, and NOTES.md has what it leaves open.
 
 ## Running it
 
@@ -11,6 +11,7 @@ A token has to be 16 or more letters, digits and hyphens, or it signs nobody in.
 
     curl 127.0.0.1:8080/deposits -H 'authorization: Bearer [REDACTED]' -d '{"ref":"d1","amount":150000}'
     curl 127.0.0.1:8080/claims -H 'authorization: Bearer [REDACTED]' -d '{"dwelling":"H1","element":"roof","area":100,"r_before":100,"r_after":700}'
+    curl 127.0.0.1:8080/claims/1/dwelling -H 'authorization: Bearer [REDACTED]' -d '{"dwelling":"H10"}'
     curl 127.0.0.1:8080/claims/1/inspection -H 'authorization: Bearer [REDACTED]' -d '{"area":91,"r_before":137,"r_after":610}'
     curl 127.0.0.1:8080/payments -H 'authorization: Bearer [REDACTED]' -d '{"ref":"run-1","total":94694}'
     curl 127.0.0.1:8080/fund -H 'authorization: Bearer [REDACTED]'
@@ -26,17 +27,19 @@ Data that was saved before there were payment runs opens as it is, and **all of 
 - The fund never pays and reserves more than was deposited, and no dwelling is paid and holds more than 500,000 cents.
 - The totals of the fund, and of each dwelling, stay equal to the sums of their deposits and claims.
 - A new claim gets the next id, and starts as waiting or reserved. Its quote follows R1, and its amount is the lesser of that and its dwelling's room. Its element had no open or paid claim.
-- Nobody jumps the waiting list: a claim is reserved only if no earlier one is left waiting. The first waiting claim always needs more than is available. Both hold however long the list is.
+- Nobody jumps the waiting list: a claim becomes reserved only if no earlier one is left waiting. The first waiting claim always needs more than is available. Both hold however long the list is.
 - A saved payout is the lesser of the claim's amount and the quote for its saved measurements.
 - A saved deposit never changes. Nor does a claim's amount, or anything about a cancelled claim. A paid or failed claim changes only by being reopened or, if it's due, by joining a run. No deposit or claim is deleted.
 - `due` is the sum of the payouts that no run has taken, and `paid` equals `due` plus all runs' totals. Each line of a run has the count and the sum of its contractor's claims in that run.
 - A run, and every claim in it, never changes afterwards.
 - A reopened claim's inspection and payout are added to the end of `voided`, which changes in no other way. A failed claim is reopened only if its element has no open or paid claim.
+- A claim's dwelling changes only while it's open, and only to one that has no open or paid claim for that element. Nothing else about the claim changes with it.
 
 **Of the functions that the routes call:**
 - A deposit, a claim, an inspection or a cancellation is accepted exactly when R10, R4, R7 or R8 allows it, within the spec's limits, and saves what it was given. A repeated deposit changes nothing. All that a call can do to any other claim is to reserve it, if it was waiting.
 - A run is accepted exactly when R13 allows it. A new one takes every due claim, and changes nothing else about any claim, and no total of the fund or of a dwelling but `due`. A repeated one changes nothing.
 - A reopening is accepted exactly when none of R14's refusals applies. The claim is then open, and its payout is back in the fund. All that it can do to any other claim is to reserve it, so nobody loses a reservation.
+- A correction is accepted exactly when none of R15's refusals applies. The claim then has the reference that was given, and its amount is held there and no longer at the mistyped dwelling. It changes no total of the fund, no other dwelling, no other claim and no status, so nobody gains or loses a place or a reservation. Sending the reference that a claim already has changes nothing.
 - Only a new deposit adds to `deposited`, and by just its amount. An accepted claim is always a new one.
 - Looking up a claim by its id succeeds just for the office, an inspector or that claim's contractor.
 - What a contractor gets by looking up an id doesn't depend on anyone else's claim, apart from `position`. Cancelling another's claim is refused just as if it didn't exist.
@@ -47,7 +50,7 @@ Data that was saved before there were payment runs opens as it is, and **all of 
 
 ## What's checked on every change
 A change that broke one of these would be refused, and would save nothing.
-- Only the office deposits, sends a claim or reopens one, and only contractors claim, each in their own name. Only an inspector inspects, and the name that's saved is theirs. Only a claim's contractor or the office cancels it.
+- Only the office deposits, sends a claim, reopens one or corrects its dwelling, and only contractors claim, each in their own name. Only an inspector inspects, and the name that's saved is theirs. Only a claim's contractor or the office cancels it.
 - The total that was approved for a run is the sum of that run's payouts.
 - No total goes below 0.
 
@@ -55,10 +58,10 @@ A change that broke one of these would be refused, and would save nothing.
 - That routes pass on what was sent and reply with what was saved. That includes sign-in, positions, where a page starts and ends, that it leaves no claim out, that a run shows all the lines that it should, in order, and the order of refusals. Generated calls by every role are compared with a plain model (P4).
 - That no other reply tells a contractor more than R11 allows. Scenes are played in two worlds, which differ in whose a claim is, its figures, its inspection, how it ended or which run took it, and another contractor has to get the same replies from every route.
 - That just the well-formed tokens in TOKENS sign in, and that each route refuses strangers and the wrong roles, whether it's called directly or through a proxy.
-- Callers acting at once (P5), including a run and a reopening that race for one claim.
-- Kills, power losses and disk faults (P6), including during a run, a reopening and a promotion of 70 claims.
-- The limits at their real size. test/limits.py fills the built program to those on deposits and claims, and kills it while it reserves 99,999 claims. test/largest_run.py kills it while it sends 100,000. slow/largest_claims.py reserves and sends 99,999 with five undone inspections each. It takes five minutes, so the gate leaves it out.
-- That data from before payment runs opens, with its paid claims due (test/old_data.py).
+- Callers acting at once (P5), including a run and a reopening that race for one claim, and corrections that race for one dwelling's room or with a new claim for its element.
+- Kills, power losses and disk faults (P6), including during a run, a reopening, a correction and a promotion of 70 claims.
+- The limits at their real size. test/limits.py fills the built program to those on deposits and claims, corrects the last claim, and kills it while it reserves 99,999 claims. test/largest_run.py kills it while it sends 100,000. slow/largest_claims.py reserves and sends 99,999 with five undone inspections each. It takes five minutes, so the gate leaves it out.
+- That data from before payment runs opens, with its paid claims due, and that its open claims can be corrected (test/old_data.py).
 
 ## Where things are
 In src/, rebate.stet has the arithmetic, and totals.stet and claims.stet have the stored records. state.stet has the changes, and the rules that each must pass, and privacy.stet proves what a contractor can't learn. routes.stet, callers.stet, input.stet, replies.stet and refusal.stet are the HTTP side. proofs/found/ has the proofs that took a long search, which `stet prove` writes.
