@@ -21,42 +21,44 @@ With 100,000 claims, a call takes a few milliseconds. One that reserves or sends
 Data that was saved before there were payment runs opens as it is, and **all of its paid claims are due,** even those that were sent by hand. So record those in a first run, and don't send them again. Take a backup before you upgrade, since the earlier release refuses data that uses the new fields.
 
 ## What's proved
-**The arithmetic.** The quote follows R1, and the award, promotion and settlement functions keep P1, P2 and P3.
+R1 to R15 and P1 to P6 are the rules and promises in SPEC.md.
 
-**Of every change, whichever route makes it:**
-- The fund never pays and reserves more than was deposited, and no dwelling is paid and holds more than 500,000 cents.
+**The arithmetic.** A quote follows R1. An amount is as much of the quote as the dwelling has room for (P1). Money goes to waiting claims in order, until one doesn't fit (P2). A payout and what it frees add up to the claim's amount (P3).
+
+**After every change, whichever route makes it:**
+- Payouts and reservations together never exceed what was deposited. A dwelling's payouts and open claims together never exceed 500,000 cents.
 - The totals of the fund, and of each dwelling, stay equal to the sums of their deposits and claims.
-- A new claim gets the next id, and starts as waiting or reserved. Its quote follows R1, and its amount is the lesser of that and its dwelling's room. Its element had no open or paid claim.
+- A new claim gets the next id, and starts as waiting or reserved. Its quote follows R1, and its amount is the lesser of that and its dwelling's room. That dwelling had no open or paid claim for the same element.
 - Nobody jumps the waiting list: a claim becomes reserved only if no earlier one is left waiting. The first waiting claim always needs more than is available. Both hold however long the list is.
 - A saved payout is the lesser of the claim's amount and the quote for its saved measurements.
 - A saved deposit never changes. Nor does a claim's amount, or anything about a cancelled claim. A paid or failed claim changes only by being reopened or, if it's due, by joining a run. No deposit or claim is deleted.
 - `due` is the sum of the payouts that no run has taken, and `paid` equals `due` plus all runs' totals. Each line of a run has the count and the sum of its contractor's claims in that run.
 - A run, and every claim in it, never changes afterwards.
-- A reopened claim's inspection and payout are added to the end of `voided`, which changes in no other way. A failed claim is reopened only if its element has no open or paid claim.
+- A reopened claim's inspection and payout are added to the end of `voided`, which changes in no other way. A failed claim is reopened only if its dwelling has no open or paid claim for that element.
 - A claim's dwelling changes only while it's open, and only to one that has no open or paid claim for that element. Nothing else about the claim changes with it.
 
-**Of the functions that the routes call:**
+**For each kind of call, once it has been signed in and read:**
 - A deposit, a claim, an inspection or a cancellation is accepted exactly when R10, R4, R7 or R8 allows it, within the spec's limits, and saves what it was given. A repeated deposit changes nothing. All that a call can do to any other claim is to reserve it, if it was waiting.
-- A run is accepted exactly when R13 allows it. A new one takes every due claim, and changes nothing else about any claim, and no total of the fund or of a dwelling but `due`. A repeated one changes nothing.
+- A run is accepted exactly when R13 allows it. A new one takes every due claim. It changes nothing else about any claim, and no total but `due`. A repeated one changes nothing.
 - A reopening is accepted exactly when none of R14's refusals applies. The claim is then open, and its payout is back in the fund. All that it can do to any other claim is to reserve it, so nobody loses a reservation.
 - A correction is accepted exactly when none of R15's refusals applies. The claim then has the reference that was given, and its amount is held there and no longer at the mistyped dwelling. It changes no total of the fund, no other dwelling, no other claim and no status, so nobody gains or loses a place or a reservation. Sending the reference that a claim already has changes nothing.
 - Only a new deposit adds to `deposited`, and by just its amount. An accepted claim is always a new one.
 - Looking up a claim by its id succeeds just for the office, an inspector or that claim's contractor.
-- What a contractor gets by looking up an id doesn't depend on anyone else's claim, apart from `position`. Cancelling another's claim is refused just as if it didn't exist.
-- What a contractor gets by looking up a run doesn't depend on anyone else's line.
+- A contractor who looks up a claim is shown nothing from anyone else's, apart from its own `position` on the waiting list. Cancelling another's claim is refused just as if it didn't exist.
+- A contractor who looks up a run is shown nothing from anyone else's line. That the `total` it sees is its own, and not the whole run's, is only tested.
 - A list has only claims that its caller may see and that match every filter given, and no more than `limit`.
 
-**Where the proofs stop.** They're about the calls that finish, and take the store's library on trust. The last group starts after sign-in, the role check and the reading of the request, so it trusts each route to pass on the real caller and what was sent. It doesn't say which error a refusal gets, or anything about timing.
+**Where the proofs stop.** They don't rule out a call that crashes or runs out of time or memory, and they trust the store's library to save the data. They don't cover sign-in, which roles may use a route, the reading of a request, which error a refusal gets, or whether a reply shows the saved figures correctly. The next two sections say what's checked or tested instead.
 
 ## What's checked on every change
 A change that broke one of these would be refused, and would save nothing.
-- Only the office deposits, sends a claim, reopens one or corrects its dwelling, and only contractors claim, each in their own name. Only an inspector inspects, and the name that's saved is theirs. Only a claim's contractor or the office cancels it.
+- Only the office deposits, makes a payment run, reopens a claim or corrects its dwelling. Only contractors claim, each in their own name. Only an inspector inspects, and the name that's saved is theirs. Only a claim's contractor or the office cancels it.
 - The total that was approved for a run is the sum of that run's payouts.
 - No total goes below 0.
 
 ## What's only tested
 - That routes pass on what was sent and reply with what was saved. That includes sign-in, positions, where a page starts and ends, that it leaves no claim out, that a run shows all the lines that it should, in order, and the order of refusals. Generated calls by every role are compared with a plain model (P4).
-- That no other reply tells a contractor more than R11 allows. Scenes are played in two worlds, which differ in whose a claim is, its figures, its inspection, how it ended or which run took it, and another contractor has to get the same replies from every route.
+- That, beyond what's proved above, no reply tells a contractor more than R11 allows. The same calls are made on two servers, which differ only in whose a claim is, its figures, its inspection, how it ended or which run took it. Another contractor has to get the same replies from both, on every route.
 - That just the well-formed tokens in TOKENS sign in, and that each route refuses strangers and the wrong roles, whether it's called directly or through a proxy.
 - Callers acting at once (P5), including a run and a reopening that race for one claim, and corrections that race for one dwelling's room or with a new claim for its element.
 - Kills, power losses and disk faults (P6), including during a run, a reopening, a correction and a promotion of 70 claims.
