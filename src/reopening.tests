@@ -77,6 +77,31 @@ test "a dwelling needs room for the whole amount, counting the claim's own payou
   })
 }
 
+// Ann's roof has an amount of 110,000, and is paid for 91 m² in place of 19. Bob's wall then takes
+// the rest of the dwelling's room.
+fn overpay_in_full_dwelling() {
+  expect submit_roof("ann", "H1", 100).int_at("amount") == 110_000
+  expect inspect("inspector1", 1, 91, 100, 600).int_at("payout") == 100_100
+  expect submit("bob", "H1", "wall", 200, 50, 550).int_at("amount") == 399_900
+}
+
+test "an overpayment is put right after another claim has taken the dwelling's room" {
+  with_server(() => {
+    _ = deposit("d1", 500_000)
+    overpay_in_full_dwelling()
+    wall = client("bob").get("/claims/2").body
+
+    reopened = reopen(1)
+    expect reopened.status() == 200 and reopened.text_at("status") == "reserved"
+    expect reopened.int_at("amount") == 100_100 and reopened.int_at("quote") == 110_000
+    expect dwelling("H1").int_at("held") == 500_000 and fund("reserved") == 500_000
+
+    expect inspect("inspector1", 1, 19, 100, 600).int_at("payout") == 20_900
+    expect send_payment("r1", 20_900).status() == 201
+    expect client("bob").get("/claims/2").body == wall
+  })
+}
+
 test "a reopening is refused for the first reason in R14" {
   with_server(() => {
     _ = deposit("d1", 1_000_000)
