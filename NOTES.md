@@ -1,11 +1,7 @@
 # Notes
 
 ## Open questions
-1. What should a correction do if the right dwelling already has an open or paid claim for that
-   element, or has less room than the claim's amount? The ticket names no refusal for either, but
-   accepting would break rule 2, and cutting the amount would break rule 10. So it's refused, with
-   409 `duplicate_claim` or else `dwelling_cap`, as a reopening is (R15). The office can still cancel
-   one of the claims.
+None.
 
 ## Rules that must always hold
 1. The office never promises or pays more money than was deposited, and no cent goes missing.
@@ -26,6 +22,9 @@
 9. A run, and every claim in it, never changes afterwards.
 10. A correction changes nothing about its claim but the dwelling. It changes no total of the fund
     and no other claim, so nobody gains or loses a place or a reservation by it.
+11. Lack of room never stops the office reopening a due claim.
+12. An amount changes only when its paid claim is reopened. It then falls only as far as the cap
+    requires, and never below the payout being undone.
 
 ## Other rules
 - An amount that R4 cut to a mistyped dwelling's room stays cut after a correction.

@@ -322,12 +322,14 @@ fn Model.reopen(edit self, id: Int) -> Answer {
     }
   }
 
-  if was.amount > @room_at(was.home) + was.payout { return refused(409, "dwelling_cap") }
+  room = @room_at(was.home)
+  if was.status == "failed" and was.amount > room { return refused(409, "dwelling_cap") }
   if was.voided.size == 5 { return refused(409, "limit_reached") }
 
   (who, job) = was.inspected else panic("a paid or failed claim has been inspected")
   undone = "\{\"inspector\":\"{who}\",{job_json(job)},\"payout\":{was.payout}}"
   edit e = @entries[id - 1]
+  if was.status == "paid" { e.amount = min(was.amount, room + was.payout) }
   e.voided.push(undone)
   e.status = "waiting"
   e.payout = 0

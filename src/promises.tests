@@ -74,7 +74,18 @@ const reopened_office: List<Call> = [
   :reopen(1),
 ]
 
-type Start = empty | busy | varied | paying | reopened
+// Leaves dwelling 1 full. Claims 1 and 2 are due there, each for less than its amount, and claim 3
+// has taken the room that they freed.
+const crowded_office: List<Call> = [
+  :deposit(1, :one_cap),
+  :submit(:ann, 1, :roof, :odd),
+  :submit(:bob, 1, :floor, :odd),
+  :inspect(:inspector1, 1, :small),
+  :inspect(:inspector2, 2, :small),
+  :submit(:bob, 1, :wall, :large),
+]
+
+type Start = empty | busy | varied | paying | reopened | crowded
 
 test "P4: replies agree with the model" (start_at: Start, calls: Calls) {
   with_server(() => {
@@ -85,6 +96,7 @@ test "P4: replies agree with the model" (start_at: Start, calls: Calls) {
       :varied => play(edit model, varied_office)
       :paying => play(edit model, paying_office)
       :reopened => play(edit model, reopened_office)
+      :crowded => play(edit model, crowded_office)
     }
 
     play(edit model, calls)

@@ -381,9 +381,16 @@ pub fn State.reopen(edit self, caller: Str, id: Int) {
     old @claims.row(id) is some(was)
       and @claims.row(id) is some(row)
       and row.status is :waiting | :reserved
-      and row.terms == was.terms
+      and row.terms == Terms { ..was.terms, amount: row.terms.amount }
+      and row.terms.amount
+        == min(was.terms.amount, (old self).dwelling(was.terms.dwelling).room() + was.payout)
       and row.voided.size == was.voided.size + 1
       and @fund.paid == old @fund.paid - was.payout
+  }
+
+  // Whatever else its dwelling has, only a limit stops the office undoing a payout that's due.
+  claim if caller == "office" and old @claims.row(id) is some(was) and was.due() > 0 {
+    succeeds or was.voided.size >= 5 or (old self).open_count(was.terms.contractor) >= 200
   }
 
   // In particular, nobody loses a reservation.
@@ -543,9 +550,9 @@ spec fn State.has_place_for(self, contractor: Str) -> Bool {
 // None of R14's refusals applies.
 spec fn State.may_reopen(self, row: Claim) -> Bool {
   (dwelling, element) = (row.terms.dwelling, row.terms.element)
-  (row.status is :paid or (row.status is :failed and not @has_live_claim(dwelling, element)))
+  fits = not @has_live_claim(dwelling, element) and row.terms.amount <= @dwelling(dwelling).room()
+  (row.status is :paid or (row.status is :failed and fits))
     and row.payment is none
-    and row.terms.amount <= @dwelling(dwelling).room() + row.payout
     and @open_count(row.terms.contractor) < 200
     and row.voided.size < 5
 }
@@ -755,6 +762,20 @@ pub State is saved_state.Stored {
       is_first_for_element,
     )
     proved require kept_is_first_for_element
+
+    // If the dwelling is left with no room, then the amount fell no further than it had to.
+    amounts_stand = claims.all_changes(before.claims, (_, old_row, new_row) => {
+      (some(was), some(row)) = (old_row, new_row) else return true
+      row.terms.amount == was.terms.amount
+        or (was.is_due()
+          and row.is_open()
+          and was.payout <= row.terms.amount < was.terms.amount
+          and after.dwelling(row.terms.dwelling).room() == 0)
+    })
+
+    kept_amounts_stand =
+      tx.keeps_rule("an amount only falls, to fit a reopened payout under the cap", amounts_stand)
+    proved require kept_amounts_stand
 
     steps_allowed = claims.all_changes(before.claims, (_, old_row, new_row) => {
       was = old_row else return true
