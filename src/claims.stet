@@ -6,7 +6,8 @@ import ./values { AfterId, DwellingRef, Measurements, PageSize, Ref }
 
 pub type Status = waiting | reserved | paid | failed | cancelled
 
-// The part of a claim that's fixed once it's accepted, except that R15 can correct the dwelling.
+// The part of a claim that's fixed once it's accepted, except that R14 can lower the amount and
+// R15 can correct the dwelling.
 pub data Terms {
   contractor: Text,
   dwelling: DwellingRef,
@@ -72,11 +73,13 @@ pub fn Claim.is_paid_what_it_earned(self) -> Bool {
   @payout == min(@terms.amount, earned) and @status == if earned > 0 { :paid } else { :failed }
 }
 
-// R14, stated of a claim whose inspection has just been undone.
+// R14, stated of a claim whose inspection has just been undone. Its amount depends on its dwelling,
+// so that has its own rule in `State.rules`.
 fn Claim.reopens_as(self, next: Claim) -> Bool {
   inspection = @inspection else return false
   @payment is none
     and next.is_open()
+    and next.terms == Terms { ..@terms, amount: next.terms.amount }
     and next.voided == @voided + [Voided { inspection, payout: @payout }]
 }
 
@@ -87,8 +90,8 @@ fn Claim.is_corrected_as(self, next: Claim) -> Bool {
 
 // R9, and the order of the statuses.
 pub fn Claim.may_become(self, next: Claim) -> Bool {
-  if next.terms != @terms { return @is_corrected_as(next) }
   if @reopens_as(next) { return true }
+  if next.terms != @terms { return @is_corrected_as(next) }
   next.voided == @voided and match @status {
     :waiting => next.status is :reserved | :cancelled
     :reserved => next.status is :paid | :failed | :cancelled and next.payment is none

@@ -251,6 +251,13 @@ test "P5: of a reopening and a new claim that race for one element, exactly one 
   })
 }
 
+test "P5: due claims are reopened, whoever races them for their dwelling's room" {
+  with_server(() => {
+    calls: List<Call> = [:reopen(1), :cancel(:bob, 3), :submit(:ann, 1, :wall, :huge), :reopen(2)]
+    expect race_after(crowded_office, calls) is [200, 200, 201 | 409, 200]
+  })
+}
+
 test "P5: of two corrections that race for one dwelling's room, exactly one succeeds" {
   with_server(() => {
     expect race_after(reopened_office, [:correct(2, 1), :correct(3, 1)]).sorted() == [200, 409]
@@ -321,6 +328,10 @@ test "P6: the same holds of a run and of a reopening" {
     first = due_office + [Call.inspect(:inspector2, 2, :small)]
     expect_whole_or_absent(first, each(Call.send_payment(1, :two_roofs), Call.reopen(1)))
   })
+}
+
+test "P6: the same holds of a reopening that lowers an amount" {
+  with_server(() => expect_whole_or_absent(crowded_office, Call.reopen(1)))
 }
 
 test "P6: the same holds of a correction" {

@@ -1,8 +1,8 @@
 // R14.
 import server/scenarios { Reply }
 import ./clients {
-  cancel, client, deposit, fund, inspect, pay_roof, refusal_in, reopen, send_payment, status_of,
-  submit, submit_roof, with_server,
+  cancel, client, correct, deposit, fund, inspect, pay_roof, refusal_in, reopen, send_payment,
+  status_of, submit, submit_roof, with_server,
 }
 
 with scenarios
@@ -59,7 +59,7 @@ test "a returned payout goes to an earlier claim that's waiting" {
   })
 }
 
-test "a dwelling needs room for the whole amount, counting the claim's own payout" {
+test "a paid claim keeps as much of its amount as fits, counting its own payout" {
   with_server(() => {
     _ = deposit("d1", 1_000_000)
     _ = submit_roof("ann", "H1", 100)
@@ -69,11 +69,23 @@ test "a dwelling needs room for the whole amount, counting the claim's own payou
     (area, gain, fits) = each((250, 325, true), (193, 421, false))
     wall = submit("bob", "H1", "wall", area, 0, gain)
     expect wall.int_at("amount") == if fits { 390_000 } else { 390_014 }
-    if fits {
-      expect reopen(1).status() == 200 and dwelling("H1").int_at("room") == 0
-    } else {
-      expect refusal_in(reopen(1)) == "409 dwelling_cap" and status_of(1) == "paid"
-    }
+    expect reopen(1).int_at("amount") == if fits { 110_000 } else { 109_986 }
+    expect dwelling("H1").int_at("room") == 0
+  })
+}
+
+test "a failed claim needs room for its whole amount" {
+  with_server(() => {
+    _ = deposit("d1", 1_000_000)
+    _ = submit_roof("ann", "H1", 100)
+    fail_inspection(1)
+
+    expect submit("bob", "H1", "wall", 193, 0, 421).int_at("amount") == 390_014
+    expect refusal_in(reopen(1)) == "409 dwelling_cap" and status_of(1) == "failed"
+
+    _ = cancel("bob", 2)
+    expect submit("bob", "H1", "wall", 250, 0, 325).int_at("amount") == 390_000
+    expect reopen(1).int_at("amount") == 110_000 and dwelling("H1").int_at("room") == 0
   })
 }
 
@@ -99,6 +111,41 @@ test "an overpayment is put right after another claim has taken the dwelling's r
     expect inspect("inspector1", 1, 19, 100, 600).int_at("payout") == 20_900
     expect send_payment("r1", 20_900).status() == 201
     expect client("bob").get("/claims/2").body == wall
+  })
+}
+
+test "a lowered amount is the most that's paid, even once room is freed, and can fall again" {
+  with_server(() => {
+    _ = deposit("d1", 500_000)
+    overpay_in_full_dwelling()
+    _ = reopen(1)
+    _ = cancel("bob", 2)
+    expect inspect("inspector1", 1, 100, 100, 600).int_at("payout") == 100_100
+    expect reopen(1).int_at("amount") == 100_100
+    expect correct(1, "H2").int_at("amount") == 100_100
+    expect dwelling("H1").int_at("held") == 0 and dwelling("H2").int_at("held") == 100_100
+
+    // This is the smallest payout there is.
+    expect inspect("inspector1", 1, 1, 599, 600).int_at("payout") == 2
+    expect submit("bob", "H2", "wall", 10_000, 0, 500).int_at("amount") == 499_998
+    expect reopen(1).int_at("amount") == 2
+  })
+}
+
+test "a reopening that's refused lowers nothing" {
+  with_server(() => {
+    _ = deposit("d1", 500_000)
+    overpay_in_full_dwelling()
+    (paid, totals) = (client("ann").get("/claims/1").body, dwelling("H1").body)
+
+    for n in 1..=200 { _ = submit_roof("ann", "A{n}", 1) }
+    expect refusal_in(reopen(1)) == "409 limit_reached"
+    expect client("ann").get("/claims/1").body == paid
+
+    _ = send_payment("r1", 100_100)
+    expect refusal_in(reopen(1)) == "409 already_sent"
+    expect client("ann").get("/claims/1").int_at("amount") == 110_000
+    expect dwelling("H1").body == totals
   })
 }
 

@@ -406,16 +406,19 @@ pub fn State.reopen(edit self, caller: Str, id: Int) {
     fail Refusal.duplicate_claim.error()
   }
 
+  // A paid claim is cut to what fits, which is at least its payout. A failed one has to fit whole.
   var totals = @dwelling(row.terms.dwelling)
-  if row.terms.amount > totals.room() + row.payout { fail Refusal.dwelling_cap.error() }
+  amount = min(row.terms.amount, totals.room() + row.payout)
+  if row.status is :failed and amount < row.terms.amount { fail Refusal.dwelling_cap.error() }
   if @is_at_open_limit(row.terms.contractor) or row.voided.size >= max_reopenings {
     fail Refusal.limit_reached.error()
   }
 
+  terms = Terms { ..row.terms, amount }
   voided = row.voided + [Voided { inspection, payout: row.payout }]
-  @claims.put(id, Claim { ..row, status: :waiting, payout: 0, inspection: none, voided })
+  @claims.put(id, Claim { ..row, terms, status: :waiting, payout: 0, inspection: none, voided })
   @fund.void(row.payout)
-  totals.reopen(row.terms.amount, row.payout)
+  totals.reopen(amount, row.payout)
   @dwellings.put(row.terms.dwelling, totals)
   @promote()
 }

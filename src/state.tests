@@ -247,6 +247,44 @@ test "a failed claim can't be reopened once another has its element" {
   }) == "a new, reopened or corrected claim has its element to itself"
 }
 
+// Changes a waiting claim's amount, and keeps its dwelling's totals in step with it.
+fn State.set_amount(edit self, id: Int, amount: rebate.Amount) {
+  row = @claim_for("office", id)
+  var totals = @dwelling(row.terms.dwelling)
+  totals.settle(row.terms.amount, 0)
+  totals.hold(amount)
+  @dwellings.put(row.terms.dwelling, totals)
+  @edit_claim(id, changed => changed.terms.amount = amount)
+}
+
+test "an amount never rises, and falls only as far as its own reopening needs" {
+  rule = "an amount only falls, to fit a reopened payout under the cap"
+  huge = Measurements { ..work, area: 10_000 }
+
+  // Claim 1 is paid 1,100 of its 2,200, and claim 2 waits with the rest of the dwelling's room.
+  var full = State {}
+  _ = full.deposit("d1", 2200)
+  _ = full.submit("ann", "H1", :roof, Measurements { ..work, area: 2 })
+  full.inspect("inspector1", 1, work)
+  _ = full.submit("bob", "H1", :wall, huge)
+  expect broken_from(full, "office", state => state.reopen("office", 1)) == ""
+
+  // Claim 1 is cut too far, or claim 2 is cut to make room for it.
+  for (first, second) in [(1099, 498_900), (2200, 497_800)] {
+    expect broken_from(full, "office", state => {
+      state.reopen("office", 1)
+      state.edit_claim(1, row => row.status = :waiting)
+      state.fund.settle(1100, 0)
+      state.set_amount(2, second)
+      state.set_amount(1, first)
+    }) == rule
+  }
+
+  for amount in [1099, 1101] {
+    expect broken_by("office", state => state.set_amount(3, amount)) == rule
+  }
+}
+
 // Moves an open claim without `State.correct_dwelling`, and keeps the totals in step with it.
 fn State.move_claim(edit self, id: Int, dwelling: DwellingRef) {
   row = @claim_for("office", id)

@@ -84,7 +84,7 @@ pub fn Dwelling.settle(edit self, amount: Amount, payout: Size) {
   @paid += payout
 }
 
-// Takes back a payout, and holds its claim's whole amount again.
+// Takes back a payout, and holds the amount that its claim is reopened with.
 pub fn Dwelling.reopen(edit self, amount: Amount, payout: Size) {
   proved require amount <= @room() + payout
 
