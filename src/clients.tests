@@ -47,12 +47,23 @@ pub fn submit_roof(name: Str, dwelling: Str, area: Int) -> Reply {
 
 pub fn cancel(name: Str, id: Int) -> Reply { client(name).post("/claims/{id}/cancel", "") }
 
-pub fn inspect(name: Str, id: Int, area: Int, r_before: Int, r_after: Int) -> Reply {
+fn voided_query(voided: Int?) -> Text { voided.map(count => "?voided={count}") else "" }
+
+pub fn inspect(
+  name: Str,
+  id: Int,
+  area: Int,
+  r_before: Int,
+  r_after: Int,
+  voided: Int? = none,
+) -> Reply {
   body = json.object().put("area", area).put("r_before", r_before).put("r_after", r_after)
-  client(name).post("/claims/{id}/inspection", body.finish())
+  client(name).post("/claims/{id}/inspection{voided_query(voided)}", body.finish())
 }
 
-pub fn reopen(id: Int) -> Reply { client("office").post("/claims/{id}/reopen", "") }
+pub fn reopen(id: Int, voided: Int? = none) -> Reply {
+  client("office").post("/claims/{id}/reopen{voided_query(voided)}", "")
+}
 
 pub fn correct(id: Int, dwelling: Str) -> Reply {
   client("office").post("/claims/{id}/dwelling", json.object().put("dwelling", dwelling).finish())
