@@ -25,6 +25,8 @@ None.
 11. Lack of room never stops the office reopening a due claim.
 12. An amount changes only when its paid claim is reopened. It then falls only as far as the cap
     requires, and never below the payout being undone.
+13. An inspection or reopening that gives `voided` takes effect at most once, however often or late
+    it's sent.
 
 ## Other rules
 - An amount that R4 cut to a mistyped dwelling's room stays cut after a correction.

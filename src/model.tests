@@ -14,6 +14,7 @@ pub type Id = Int where 1 <= it <= 5
 pub type RefNumber = Int where 1 <= it <= 4
 pub type After = Int where 0 <= it <= 9
 pub type Limit = Int where 1 <= it <= 4
+pub type Seen = Int where 0 <= it <= 2  // the query parameter `voided`
 
 // The parameters of a list. One that's none isn't sent.
 pub data Query {
@@ -57,7 +58,9 @@ pub type Call =
   | submit(Contractor, Home, Part, Job)
   | cancel(Canceller, Id)
   | inspect(Inspector, Id, Job)
+  | inspect_if(Seen, Inspector, Id, Job)
   | reopen(Id)
+  | reopen_if(Seen, Id)
   | correct(Id, Home)
   | send_payment(RefNumber, Total)
   | fund
@@ -96,7 +99,10 @@ pub fn send(call: Call) -> Answer? {
       clients.submit(who.name, "H{home}", part.name, job.area, job.r_before, job.r_after)
     :cancel(who, id) => clients.cancel(who.name, id)
     :inspect(who, id, job) => clients.inspect(who.name, id, job.area, job.r_before, job.r_after)
+    :inspect_if(seen, who, id, job) =>
+      clients.inspect(who.name, id, job.area, job.r_before, job.r_after, seen)
     :reopen(id) => clients.reopen(id)
+    :reopen_if(seen, id) => clients.reopen(id, seen)
     :correct(id, home) => clients.correct(id, "H{home}")
     :send_payment(ref, total) => clients.send_payment("d{ref}", total.cents)
     :fund => client("ann").get("/fund")
@@ -150,6 +156,10 @@ fn Entry.is_shown_to(self, who: Str) -> Bool {
 
 fn Model.shows(self, who: Str, id: Int) -> Bool {
   id <= @entries.size and @entries[id - 1].is_shown_to(who)
+}
+
+fn Model.is_out_of_date(self, seen: Int, id: Int) -> Bool {
+  id <= @entries.size and @entries[id - 1].voided.size != seen
 }
 
 fn Model.deposited(self) -> Int { @deposits.values().sum() }
@@ -213,8 +223,10 @@ pub fn Model.answer(edit self, call: Call) -> Answer {
     :deposit(ref, sum) => @deposit(ref, sum.cents)
     :submit(who, home, part, job) => @submit(who.name, home, part, job)
     :cancel(who, id) => @cancel(who, id)
-    :inspect(who, id, job) => @inspect(who, id, job)
-    :reopen(id) => @reopen(id)
+    :inspect_if(seen, _, id, _) | :reopen_if(seen, id) if @is_out_of_date(seen, id) =>
+      refused(409, "out_of_date")
+    :inspect(who, id, job) | :inspect_if(_, who, id, job) => @inspect(who, id, job)
+    :reopen(id) | :reopen_if(_, id) => @reopen(id)
     :correct(id, home) => @correct(id, home)
     :send_payment(ref, total) => @send_payment(ref, total.cents)
     :fund => {
