@@ -5,7 +5,7 @@ import url
 import server/http
 import ./claims { Filter, Status }
 import ./refusal { Refusal }
-import ./values { AfterId, Area, Measurements, PageSize, Ref, Resistance }
+import ./values { AfterId, Area, Measurements, PageSize, Ref, Resistance, VoidedCount }
 
 pub const max_body = 4096
 
@@ -47,12 +47,23 @@ pub fn reference(segment: http.Later<Text>) -> Text {
   segment.read() catch _ { fail Refusal.invalid_field.error() }
 }
 
-// Reads the query of GET /claims.
-pub fn filter(request: http.Request) -> Filter {
+fn query_of(request: http.Request) -> Map<Text, Text> {
   (_, query) = request.target().cut('?')
   var sent = Map<Text, Text>()
   for param in url.parse_query(query else "") { sent[param.name] = param.value }
+  sent
+}
 
+// Reads the query of an inspection or a reopening.
+pub fn voided_seen(request: http.Request) -> VoidedCount? {
+  sent = query_of(request)
+  digits = try sent.get("voided")
+  valid(VoidedCount.of(number(digits)))
+}
+
+// Reads the query of GET /claims.
+pub fn filter(request: http.Request) -> Filter {
+  sent = query_of(request)
   var wanted = Filter {}
   if sent.get("status") is some(name) { wanted.status = valid(Status.from_name(name)) }
   if sent.get("payment") is some(ref) { wanted.payment = valid(Ref.of(ref)) }

@@ -258,6 +258,18 @@ test "P5: due claims are reopened, whoever races them for their dwelling's room"
   })
 }
 
+test "P5: copies that race with a repair take no effect" {
+  with_server(() => {
+    calls: List<Call> = [
+      :reopen_if(0, 1),
+      :inspect_if(0, :inspector1, 1, :small),
+      :inspect_if(1, :inspector2, 1, :thin),
+      :reopen_if(0, 1),
+    ]
+    expect race_after(crowded_office, calls) is [200, 409, _, 409] | [409, 409, _, 200]
+  })
+}
+
 test "P5: of two corrections that race for one dwelling's room, exactly one succeeds" {
   with_server(() => {
     expect race_after(reopened_office, [:correct(2, 1), :correct(3, 1)]).sorted() == [200, 409]

@@ -14,6 +14,7 @@ pub table Refusal    | status: u16 {
   missing_field      | 400
   invalid_field      | 400
   not_eligible       | 422
+  out_of_date        | 409
   duplicate_claim    | 409
   dwelling_cap       | 409
   wrong_state        | 409

@@ -86,9 +86,10 @@ fn inspect_claim(
   id: http.Later<Text>,
 ) -> Response {
   measured = Fields.read(body, ["area", "r_before", "r_after"]).measurements()
+  voided_seen = input.voided_seen(request)
   claim_id = input.claim_id(id.read())
   database.write(request, caller.signed_in, (state, tx) => {
-    state.inspect(tx.user_id, claim_id, measured)
+    state.inspect(tx.user_id, claim_id, measured, voided_seen)
     http.json_of(200, replies.of_claim(state, tx.user_id, claim_id))
   })
 }
@@ -100,9 +101,10 @@ fn reopen_claim(
   _body: http.Body,
   id: http.Later<Text>,
 ) -> Response {
+  voided_seen = input.voided_seen(request)
   claim_id = input.claim_id(id.read())
   database.write(request, caller.signed_in, (state, tx) => {
-    state.reopen(tx.user_id, claim_id)
+    state.reopen(tx.user_id, claim_id, voided_seen)
     http.json_of(200, replies.of_claim(state, tx.user_id, claim_id))
   })
 }

@@ -11,7 +11,7 @@ import ./rebate { Element }
 import ./refusal { Refusal }
 import ./replies { ClaimReply, PaymentReply }
 import ./totals { Dwelling, Fund, Line }
-import ./values { DepositAmount, DwellingRef, Measurements, PaymentTotal, Ref }
+import ./values { DepositAmount, DwellingRef, Measurements, PaymentTotal, Ref, VoidedCount }
 
 const max_deposits = 10_000
 const max_claims = 100_000
@@ -45,6 +45,13 @@ pub fn State.claim_for(self, viewer: Str, id: Int) -> Claim {
 
   if @claims.get(id) is some(row) and may_see(viewer, row.terms.contractor) { return row }
   fail Refusal.not_found.error()
+}
+
+// R16. As `claim_for`, but fails if the caller saw another number of undone inspections.
+fn State.claim_as_seen(self, caller: Str, id: Int, voided_seen: VoidedCount?) -> Claim {
+  row = @claim_for(caller, id)
+  if voided_seen is some(count) and count != row.voided.size { fail Refusal.out_of_date.error() }
+  row
 }
 
 // R11, and the filters. The store's claims don't say what `after` does to a walk through an index,
@@ -268,11 +275,18 @@ pub fn State.submit(
   id
 }
 
-// R7.
-pub fn State.inspect(edit self, inspector: Str, id: Int, measured: Measurements) {
+// R7 and R16.
+pub fn State.inspect(
+  edit self,
+  inspector: Str,
+  id: Int,
+  measured: Measurements,
+  voided_seen: VoidedCount? = none,
+) {
   claim succeeds
     == (old @claims.row(id) is some(was)
       and was.status is :reserved
+      and (voided_seen is none or voided_seen == was.voided.size)
       and may_see(inspector, was.terms.contractor))
   claim if succeeds {
     @claims.row(id)?.inspection == some(Inspection { inspector, measured })
@@ -281,7 +295,7 @@ pub fn State.inspect(edit self, inspector: Str, id: Int, measured: Measurements)
   claim every other: Int { other == id or @at_most_reserves(old self, other) }
   claim @fund.deposited == old @fund.deposited
 
-  row = @claim_for(inspector, id)
+  row = @claim_as_seen(inspector, id, voided_seen)
   if row.status is not :reserved { fail Refusal.wrong_state.error() }
 
   payout = rebate.settlement(row.terms.amount, row.terms.element, measured).payout
@@ -371,11 +385,12 @@ pub fn State.send_payment(edit self, ref: Ref, total: PaymentTotal) -> Recorded 
   :added
 }
 
-// R14.
-pub fn State.reopen(edit self, caller: Str, id: Int) {
+// R14 and R16.
+pub fn State.reopen(edit self, caller: Str, id: Int, voided_seen: VoidedCount? = none) {
   claim succeeds
     == (old @claims.row(id) is some(was)
       and may_see(caller, was.terms.contractor)
+      and (voided_seen is none or voided_seen == was.voided.size)
       and (old self).may_reopen(was))
   claim if succeeds {
     old @claims.row(id) is some(was)
@@ -390,14 +405,16 @@ pub fn State.reopen(edit self, caller: Str, id: Int) {
 
   // Whatever else its dwelling has, only a limit stops the office undoing a payout that's due.
   claim if caller == "office" and old @claims.row(id) is some(was) and was.due() > 0 {
-    succeeds or was.voided.size >= 5 or (old self).open_count(was.terms.contractor) >= 200
+    if voided_seen is none or voided_seen == was.voided.size {
+      succeeds or was.voided.size >= 5 or (old self).open_count(was.terms.contractor) >= 200
+    }
   }
 
   // In particular, nobody loses a reservation.
   claim every other: Int { other == id or @at_most_reserves(old self, other) }
   claim @fund.deposited == old @fund.deposited
 
-  row = @claim_for(caller, id)
+  row = @claim_as_seen(caller, id, voided_seen)
   inspection = row.inspection else fail Refusal.wrong_state.error()
   if row.payment is not none { fail Refusal.already_sent.error() }
 

@@ -24,3 +24,6 @@ pub data Measurements { area: Area, r_before: Resistance, r_after: Resistance }
 // The query parameters of a list of claims.
 pub type AfterId = Int where 0 <= it <= 1_000_000_000
 pub type PageSize = Int where 1 <= it <= 200
+
+// How many entries a caller saw in a claim's `voided`.
+pub type VoidedCount = Int where 0 <= it <= 5
