@@ -1,6 +1,6 @@
 // The stored data, the changes that can be made to it, and the rules that every change has to
 // follow. Each change is synced to disk before its response is sent.
-part privacy
+part privacy, late_copies
 
 import error
 import server/saved_state { Tx }
@@ -294,6 +294,7 @@ pub fn State.inspect(
 
   claim every other: Int { other == id or @at_most_reserves(old self, other) }
   claim @fund.deposited == old @fund.deposited
+  claim if fails { identical(self, old self) }
 
   row = @claim_as_seen(inspector, id, voided_seen)
   if row.status is not :reserved { fail Refusal.wrong_state.error() }
@@ -413,6 +414,7 @@ pub fn State.reopen(edit self, caller: Str, id: Int, voided_seen: VoidedCount? =
   // In particular, nobody loses a reservation.
   claim every other: Int { other == id or @at_most_reserves(old self, other) }
   claim @fund.deposited == old @fund.deposited
+  claim if fails { identical(self, old self) }
 
   row = @claim_as_seen(caller, id, voided_seen)
   inspection = row.inspection else fail Refusal.wrong_state.error()
