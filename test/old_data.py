@@ -42,3 +42,16 @@ with server("data"):
     assert call("office", "GET /claims/4") == corrected
     assert call("office", "GET /dwellings/NEW")[1]["held"] == 1100
     assert call("office", f"GET /dwellings/{claims[3]['dwelling']}")[1]["held"] == 0
+
+    # An old claim is reopened in a full dwelling, and late copies don't change old claims.
+    measured = {"area": 1, "r_before": 350, "r_after": 600}
+    assert call("inspector", "POST /claims/4/inspection?voided=0", measured)[1]["payout"] == 550
+    wall = {"dwelling": "NEW", "element": "wall", "area": 10_000, "r_before": 0, "r_after": 500}
+    assert call(CONTRACTORS[0], "POST /claims", wall)[1]["amount"] == 499_450
+    assert call("office", "POST /claims/4/reopen?voided=0")[1]["amount"] == 550
+
+with server("data"):
+    out_of_date = (409, {"error": "out_of_date"})
+    assert call("inspector", "POST /claims/4/inspection?voided=0", measured) == out_of_date
+    assert call("office", "POST /claims/2/reopen?voided=0") == out_of_date
+    assert call("office", "GET /claims/4")[1]["amount"] == 550
