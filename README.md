@@ -20,6 +20,13 @@ With 100,000 claims, a call takes a few milliseconds. One that reserves or sends
 
 Data that was saved before there were payment runs opens as it is, and **all of its paid claims are due,** even those that were sent by hand. So record those in a first run, and don't send them again. Take a backup before you upgrade, since the earlier release refuses data that uses the new fields.
 
+## Warnings for whoever runs it
+**Set `DATA_THERE=1` on every start after the first.** Without it, a mistyped DATA starts an empty office, which knows nothing of earlier payouts. With it, the service refuses to start unless the folder already has an office's data.
+
+**Stop the service cleanly before you copy its folder.** Send it SIGTERM or press Ctrl-C, wait for it to exit, and copy the whole folder. A clean stop records where the data ends, so a copy that's cut short is refused. If the service was killed or is still running, such a copy can open with changes missing.
+
+**Never respell or reuse a name in TOKENS.** The name alone fixes the role and owns the claims. `office` is the office, and any name that begins with `inspector` is an inspector, even a firm called `inspectorate-homes`. If `ann` becomes `Ann`, she gets `not_found` for her own claims, and whoever is next listed as `ann` owns them. To replace a token, keep its name.
+
 ## What's proved
 R1 to R15 and P1 to P6 are the rules and promises in SPEC.md.
 
