@@ -1,7 +1,10 @@
 # Notes
 
 ## Open questions
-None.
+1. Should a correction or a new claim be protected from late copies too? R16 covers only inspections
+   and reopenings. A late copy of a correction can move an open claim back to a reference that the
+   office has since replaced. A late copy of a claim makes a new one, if the first has since been
+   cancelled, failed or corrected.
 
 ## Rules that must always hold
 1. The office never promises or pays more money than was deposited, and no cent goes missing.
@@ -30,10 +33,12 @@ None.
 
 ## Other rules
 - An amount that R4 cut to a mistyped dwelling's room stays cut after a correction.
+- A refusal doesn't use up a `voided` number, so a late copy of a refused call can still take effect,
+  once, if R7 or R14 allows it by then.
 - No record is kept of the dwelling that a claim had before a correction.
 - An `idempotency-key` header is ignored. A repeated call is judged by SPEC.md's rules alone.
-- `-0` is the number 0, and `after` and `limit` may have leading zeros. A body that begins with a
-  byte-order mark gets `bad_json`.
+- `-0` in a body is the number 0, and `after`, `limit` and `voided` may have leading zeros. A body
+  that begins with a byte-order mark gets `bad_json`.
 - A path is matched after percent-decoding. A final or doubled slash gets `not_found`.
 - Any `Host` is served, unless the operator lists some in HOSTS. Wrong tokens are never slowed down.
 - A 405 has an `allow` header. HEAD is a wrong method, and gets 405.
