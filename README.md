@@ -18,14 +18,14 @@ A token has to be 16 or more letters, digits and hyphens, or it signs nobody in.
 
 With 100,000 claims, a call takes a few milliseconds. One that reserves or sends all of them at once takes 4 to 5 seconds, and other writes wait for it. If they all have long names and five undone inspections, it takes about 9 seconds and 900 MB.
 
-Data that was saved before there were payment runs opens as it is, and **all of its paid claims are due,** even those that were sent by hand. So record those in a first run, and don't send them again. Take a backup before you upgrade, since the earlier release refuses data that uses the new fields.
-
 ## Warnings for whoever runs it
 **Set `DATA_THERE=1` on every start after the first.** Without it, a mistyped DATA starts an empty office, which knows nothing of earlier payouts. With it, the service refuses to start unless the folder already has an office's data.
 
 **Stop the service cleanly before you copy its folder.** Send it SIGTERM or press Ctrl-C, wait for it to exit, and copy the whole folder. A clean stop records where the data ends, so a copy that's cut short is refused. If the service was killed or is still running, such a copy can open with changes missing.
 
 **Never respell or reuse a name in TOKENS.** The name alone fixes the role and owns the claims. `office` is the office, and any name that begins with `inspector` is an inspector, even a firm called `inspectorate-homes`. If `ann` becomes `Ann`, she gets `not_found` for her own claims, and whoever is next listed as `ann` owns them. To replace a token, keep its name.
+
+**Take a backup before you upgrade.** An earlier release refuses data that uses newer fields.
 
 ## Putting a wrong payout right
 Until a run takes the claim, the office can reopen it. Once it's reserved, it can be inspected again:
@@ -36,6 +36,17 @@ Until a run takes the claim, the office can reopen it. Once it's reserved, it ca
 Give `voided` on every inspection and reopening, including the first. It's the number of entries that you saw in the claim's `voided`, and a retry has to send the same number. If the claim now has another, the call gets 409 `out_of_date` and changes nothing, so look at the claim before you decide again. **Calls without `voided` aren't protected:** a late copy of one can pay the wrong sum again, or void the right inspection.
 
 If other claims have taken the dwelling's room, reopening a paid claim lowers its amount to what fits: the room plus its own payout. **The amount doesn't rise again if room is freed.** So if the claim should be paid more than that, free the room before you reopen it. A failed claim is reopened only if its whole amount fits.
+
+## Known limits
+The owner has accepted these, so the office has to watch for them.
+- **A correction doesn't raise an amount.** If a claim was cut to fit the mistyped dwelling, it stays cut. Look for an `amount` below the `quote`. The only cure is to cancel and claim again, which loses the claim's place.
+- **A claim whose correction is refused stays at the wrong dwelling,** and can still be paid there. Cancel it, since it can't be moved once a run has taken it.
+- **A correction leaves no trace.** Neither the claim nor the log keeps the earlier reference.
+- **Corrections and new claims aren't protected from late copies.** A late correction can move an open claim back to a reference that was since replaced. A late copy of a claim makes a new one, if the first has since been cancelled, failed or corrected.
+- **In data from before there were payment runs, every paid claim is due,** even one that was sent by hand. The first run takes them all, and its lines don't tell them apart, so take care not to send those again.
+- **A run approves a sum, and not who gets it.** The due claims can change while their total stays the same, so pay from the run's `lines`, and never from an earlier list.
+- **The cap holds for a reference, and not for a house.** `H1`, `H-1` and `H01` are three dwellings, and each can be paid in full.
+- **One contractor can tie up 100,000,000 cents for as long as it likes,** with 200 claims on invented references. Claims don't expire, and the office has to cancel them one at a time.
 
 ## What's proved
 R1 to R16 and P1 to P6 are the rules and promises in SPEC.md.
