@@ -79,6 +79,11 @@ pub fn pay_roof(name: Str, dwelling: Str, area: Int) {
   expect inspect("inspector1", id, area, 100, 600).int_at("payout") == 1100 * area
 }
 
+// Has a reserved claim inspected, with measurements that earn nothing.
+pub fn fail_inspection(id: Int) {
+  expect inspect("inspector2", id, 1, 0, 0).text_at("status") == "failed"
+}
+
 // Returns a claim's status, and its position if it has one, as in "waiting 2".
 pub fn status_of(id: Int) -> Text {
   reply = client("office").get("/claims/{id}")
@@ -87,6 +92,13 @@ pub fn status_of(id: Int) -> Text {
 }
 
 pub fn fund(total: Str) -> Int { client("office").get("/fund").int_at(total) }
+
+// Returns a dwelling's paid, held and room.
+pub fn totals_at(ref: Str) -> List<Int> {
+  reply = client("ann").get("/dwellings/{ref}")
+  expect reply.text_at("dwelling") == ref and reply.int_at("cap") == 500_000
+  ["paid", "held", "room"].map(total => reply.int_at(total))
+}
 
 // Returns a reply's status and error, as in "404 not_found".
 pub fn refusal_in(reply: Reply) -> Text {

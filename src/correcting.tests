@@ -1,19 +1,13 @@
 // R15.
 import server/scenarios { kill, start }
 import ./clients {
-  cancel, client, correct, deposit, inspect, pay_roof, refusal_in, reopen, send_payment, status_of,
-  submit, submit_roof, with_server,
+  cancel, client, correct, deposit, fail_inspection, inspect, pay_roof, refusal_in, reopen,
+  send_payment, status_of, submit, submit_roof, totals_at, with_server,
 }
 
 with scenarios
 
 fn read_all(path: Str) -> Text { client("office").get(path).body }
-
-// Returns a dwelling's paid, held and room.
-fn totals_at(ref: Str) -> List<Int> {
-  reply = client("ann").get("/dwellings/{ref}")
-  ["paid", "held", "room"].map(total => reply.int_at(total))
-}
 
 // Expects the correction to succeed, and to change just that reference in the fund and the claims.
 fn expect_corrected(id: Int, from: Str, to: Str) {
@@ -108,7 +102,7 @@ fn make_every_status() {
   _ = deposit("d1", 2200)
   pay_roof("bob", "PAID", 1)
   _ = submit_roof("bob", "FAILED", 1)
-  _ = inspect("inspector1", 2, 1, 0, 0)
+  fail_inspection(2)
   _ = submit_roof("bob", "CANCELLED", 1)
   _ = cancel("bob", 3)
   _ = submit_roof("bob", "RESERVED", 1)

@@ -350,8 +350,8 @@ fn Model.reopen(edit self, id: Int) -> Answer {
   Answer { status: 200, body: @claim_json(id) }
 }
 
-// This moves the claim as the ticket says, and then refuses if that did a harm which NOTES.md's
-// second rule forbids.
+// R15. Unlike the server, this moves the claim first, and then refuses if the dwelling has two
+// claims for one element or is over its cap.
 fn Model.correct(edit self, id: Int, home: Int) -> Answer {
   if id > @entries.size { return refused(404, "not_found") }
   if not @entries[id - 1].is_open() { return refused(409, "wrong_state") }

@@ -1,7 +1,7 @@
 // The promises in SPEC.md that are tested, each against the model.
 import concurrency_check
 import tasks
-import server/scenarios { kill, power_loss, start }
+import server/scenarios { power_loss, start }
 import ./clients { with_server }
 import ./model { Call, Limit, Model, Query, RefNumber, Stage, Viewer, reads, send }
 

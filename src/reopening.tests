@@ -1,17 +1,11 @@
 // R14.
-import server/scenarios { Reply }
+import server/scenarios
 import ./clients {
-  cancel, client, correct, deposit, fund, inspect, pay_roof, refusal_in, reopen, send_payment,
-  status_of, submit, submit_roof, with_server,
+  cancel, client, correct, deposit, fail_inspection, fund, inspect, pay_roof, refusal_in, reopen,
+  send_payment, status_of, submit, submit_roof, totals_at, with_server,
 }
 
 with scenarios
-
-fn fail_inspection(id: Int) {
-  expect inspect("inspector2", id, 1, 0, 0).text_at("status") == "failed"
-}
-
-fn dwelling(ref: Str) -> Reply { client("office").get("/dwellings/{ref}") }
 
 test "a mistyped inspection is undone, and the claim is then paid what it earned" {
   with_server(() => {
@@ -21,7 +15,7 @@ test "a mistyped inspection is undone, and the claim is then paid what it earned
 
     expect reopen(1).text_at("status") == "reserved"
     expect ["paid", "due", "reserved", "available"].map(total => fund(total)) == [0, 0, 110_000, 0]
-    expect dwelling("H1").int_at("paid") == 0 and dwelling("H1").int_at("held") == 110_000
+    expect totals_at("H1") == [0, 110_000, 390_000]
 
     paid = inspect("inspector2", 1, 100, 100, 600)
     expect paid.int_at("payout") == 110_000 and paid.int_at("voided.0.payout") == 11_000
@@ -70,7 +64,7 @@ test "a paid claim keeps as much of its amount as fits, counting its own payout"
     wall = submit("bob", "H1", "wall", area, 0, gain)
     expect wall.int_at("amount") == if fits { 390_000 } else { 390_014 }
     expect reopen(1).int_at("amount") == if fits { 110_000 } else { 109_986 }
-    expect dwelling("H1").int_at("room") == 0
+    expect totals_at("H1") == [0, 500_000, 0]
   })
 }
 
@@ -85,7 +79,7 @@ test "a failed claim needs room for its whole amount" {
 
     _ = cancel("bob", 2)
     expect submit("bob", "H1", "wall", 250, 0, 325).int_at("amount") == 390_000
-    expect reopen(1).int_at("amount") == 110_000 and dwelling("H1").int_at("room") == 0
+    expect reopen(1).int_at("amount") == 110_000 and totals_at("H1") == [0, 500_000, 0]
   })
 }
 
@@ -106,7 +100,7 @@ test "an overpayment is put right after another claim has taken the dwelling's r
     reopened = reopen(1)
     expect reopened.status() == 200 and reopened.text_at("status") == "reserved"
     expect reopened.int_at("amount") == 100_100 and reopened.int_at("quote") == 110_000
-    expect dwelling("H1").int_at("held") == 500_000 and fund("reserved") == 500_000
+    expect totals_at("H1") == [0, 500_000, 0] and fund("reserved") == 500_000
 
     expect inspect("inspector1", 1, 19, 100, 600).int_at("payout") == 20_900
     expect send_payment("r1", 20_900).status() == 201
@@ -123,7 +117,7 @@ test "a lowered amount is the most that's paid, even once room is freed, and can
     expect inspect("inspector1", 1, 100, 100, 600).int_at("payout") == 100_100
     expect reopen(1).int_at("amount") == 100_100
     expect correct(1, "H2").int_at("amount") == 100_100
-    expect dwelling("H1").int_at("held") == 0 and dwelling("H2").int_at("held") == 100_100
+    expect totals_at("H1") == [0, 0, 500_000] and totals_at("H2") == [0, 100_100, 399_900]
 
     // This is the smallest payout there is.
     expect inspect("inspector1", 1, 1, 599, 600).int_at("payout") == 2
@@ -136,7 +130,7 @@ test "a reopening that's refused lowers nothing" {
   with_server(() => {
     _ = deposit("d1", 500_000)
     overpay_in_full_dwelling()
-    (paid, totals) = (client("ann").get("/claims/1").body, dwelling("H1").body)
+    (paid, totals) = (client("ann").get("/claims/1").body, totals_at("H1"))
 
     for n in 1..=200 { _ = submit_roof("ann", "A{n}", 1) }
     expect refusal_in(reopen(1)) == "409 limit_reached"
@@ -145,7 +139,7 @@ test "a reopening that's refused lowers nothing" {
     _ = send_payment("r1", 100_100)
     expect refusal_in(reopen(1)) == "409 already_sent"
     expect client("ann").get("/claims/1").int_at("amount") == 110_000
-    expect dwelling("H1").body == totals
+    expect totals_at("H1") == totals
   })
 }
 

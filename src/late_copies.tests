@@ -1,8 +1,8 @@
-// R16.
+// R16: late copies of inspections and reopenings.
 import server/scenarios { Reply, kill, start }
 import ./clients {
-  cancel, client, correct, deposit, fund, inspect, refusal_in, reopen, send_payment, submit,
-  submit_roof, with_server,
+  cancel, client, correct, deposit, fail_inspection, fund, inspect, refusal_in, reopen,
+  send_payment, submit, submit_roof, with_server,
 }
 import ./model { Job }
 
@@ -69,7 +69,7 @@ test "`out_of_date` also comes before a failed claim's refusals" {
   with_server(() => {
     _ = deposit("d1", 1100)
     _ = submit_roof("ann", "H1", 1)
-    _ = inspect("inspector1", 1, 1, 0, 0)
+    fail_inspection(1)
 
     (element, word) = each(("roof", "duplicate_claim"), ("wall", "dwelling_cap"))
     _ = submit("bob", "H1", element, 10_000, 100, 600)
