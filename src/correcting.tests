@@ -4,6 +4,7 @@ import ./clients {
   cancel, client, correct, deposit, fail_inspection, inspect, pay_roof, refusal_in, reopen,
   send_payment, status_of, submit, submit_roof, totals_at, with_server,
 }
+import ./examples { play_to_first_run }
 
 with scenarios
 
@@ -22,17 +23,7 @@ fn expect_corrected(id: Int, from: Str, to: Str) {
 
 test "a reopened claim is corrected, and so is a later one that's reserved while it waits" {
   with_server(() => {
-    _ = deposit("d1", 150_000)
-    _ = submit("ann", "H1", "roof", 100, 100, 700)
-    _ = submit("ann", "H1", "wall", 200, 50, 550)
-    _ = submit("bob", "H2", "floor", 40, 50, 300)
-    _ = inspect("inspector1", 1, 91, 137, 610)
-    _ = cancel("ann", 2)
-    _ = inspect("inspector1", 3, 4, 50, 300)
-    _ = submit("ann", "H3", "floor", 60, 50, 300)
-    expect reopen(3).int_at("voided.0.payout") == 3100
-    expect send_payment("run-1", 94_694).status() == 201
-
+    play_to_first_run()
     expect_corrected(3, "H2", "H20")
     expect refusal_in(client("ann").post("/claims/4/dwelling", `{"dwelling":"H2"}`))
       == "403 forbidden"

@@ -4,6 +4,7 @@ import ./clients {
   cancel, client, correct, deposit, fail_inspection, fund, inspect, refusal_in, reopen,
   send_payment, submit, submit_roof, with_server,
 }
+import ./examples { play_to_first_run }
 import ./model { Job }
 
 with scenarios
@@ -131,27 +132,16 @@ test "the role and the body are judged before `voided`" {
 
 test "a lowered claim waits for just its new amount, and late copies don't disturb its repair" {
   with_server(() => {
-    // This leaves claim 3 waiting for 31,000, and claim 4 reserved for 46,500.
-    _ = deposit("d1", 150_000)
-    _ = submit("ann", "H1", "roof", 100, 100, 700)
-    _ = submit("ann", "H1", "wall", 200, 50, 550)
-    _ = submit("bob", "H20", "floor", 40, 50, 300)
-    _ = inspect("inspector1", 1, 91, 137, 610)
-    _ = cancel("ann", 2)
-    _ = inspect("inspector1", 3, 4, 50, 300)
-    _ = submit("ann", "H2", "floor", 60, 50, 300)
-    _ = reopen(3)
-    _ = send_payment("run-1", 94_694)
-
+    play_to_first_run()
     wrong = inspect("inspector1", 4, 51, 50, 300, voided: 0)
     expect wrong.int_at("amount") == 46_500 and wrong.int_at("payout") == 39_525
-    wall = submit("bob", "H2", "wall", 200, 50, 550)
+    wall = submit("bob", "H3", "wall", 200, 50, 550)
     expect wall.int_at("amount") == 460_475 and wall.int_at("position") == 2
 
     reopened = reopen(4, voided: 0)
     expect reopened.status() == 200
     expect reopened.body
-      == `{"id":4,"contractor":"ann","dwelling":"H2","element":"floor","area":60,`
+      == `{"id":4,"contractor":"ann","dwelling":"H3","element":"floor","area":60,`
         + `"r_before":50,"r_after":300,"quote":46500,"amount":39525,"status":"waiting",`
         + `"position":1,"payout":0,"inspection":null,"payment":null,"voided":[`
         + `{"inspector":"inspector1","area":51,"r_before":50,"r_after":300,"payout":39525}]}`
