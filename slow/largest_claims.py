@@ -8,11 +8,10 @@ import sys
 from pathlib import Path
 
 sys.path.insert(0, str(Path(__file__).resolve().parent.parent / "test"))
-from limits import CONTRACTORS, LIMIT_REACHED, call, repeat, roof, server
+from harness import CONTRACTORS, LIMIT_REACHED, PASSES, call, repeat, roof, server
 
 COUNT = 99_999
 NAME_SIZE = 240  # With longer ones, TOKENS wouldn't fit in an environment variable.
-PASSES = {"area": 1, "r_before": 100, "r_after": 600}
 FAILS = {"area": 10_000, "r_before": 2000, "r_after": 2000}
 
 

@@ -3,25 +3,24 @@
 import sys
 
 sys.dont_write_bytecode = True
-from limits import CONTRACTORS, call, kill_while_saving, repeat, roof, server
+from harness import CONTRACTORS, PASSES, call, kill_while_saving, repeat, roof, server
 
 COUNT = 100_000
 TOTAL = COUNT * 1100
 REF = "r" * 40
 RUN = ("office", "POST /payments", {"ref": REF, "total": TOTAL})
-MEASURED = {"area": 1, "r_before": 100, "r_after": 600}
 
 
 def submit_and_inspect(connection, n):
     claim_id = connection.call(CONTRACTORS[n % 500], "POST /claims", roof(n))[1]["id"]
-    assert connection.call("inspector", f"POST /claims/{claim_id}/inspection", MEASURED)[0] == 200
+    assert connection.call("inspector", f"POST /claims/{claim_id}/inspection", PASSES)[0] == 200
 
 
 with server("data"):
     assert call("office", "POST /deposits", {"ref": "all", "amount": TOTAL})[0] == 201
     repeat(COUNT, submit_and_inspect)
     assert call("office", "POST /claims/1/reopen")[1]["status"] == "reserved"
-    assert call("inspector", "POST /claims/1/inspection", MEASURED)[0] == 200
+    assert call("inspector", "POST /claims/1/inspection", PASSES)[0] == 200
 
 is_answered = kill_while_saving("data", *RUN)
 with server("data"):
