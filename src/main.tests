@@ -102,3 +102,27 @@ test "a call from another site's page needs a token and no cookie" {
     expect refusal_in(with_cookie.post("/deposits", body, :text)) == "401 unauthorized"
   })
 }
+
+test "a write with a cookie is also refused if `sec-fetch-site` alone says it's from another page" {
+  with_server(() => {
+    office = client("office").with_header("sec-fetch-site", each("same-site", "cross-site"))
+    with_cookie = office.with_header("cookie", "a=b")
+    expect refusal_in(office.post("/claims/1/cancel", "", :text)) == "404 not_found"
+    expect refusal_in(with_cookie.post("/claims/1/cancel", "", :text)) == "401 unauthorized"
+    expect refusal_in(with_cookie.post("/claims/1/cancel", "\{}", :json)) == "404 not_found"
+  })
+}
+
+test "a head that the server library won't accept is refused before the token is looked at" {
+  with_server(() => {
+    cases: List<(Text, Text, Text)> = [
+      ("bad name", "x", "400 bad_http"),
+      ("expect", "foo", "417 bad_expect"),
+      ("x", "x".repeat(100_000), "431 large_head"),
+    ]
+
+    for (name, value, refusal) in cases {
+      expect refusal_in(anonymous().with_header(name, value).get("/fund")) == refusal
+    }
+  })
+}
