@@ -96,4 +96,16 @@ A change that broke one of these would be refused, and would save nothing.
 - That data from before payment runs opens, with its paid claims due, and that its claims can be corrected, reopened in a full dwelling and protected by `voided` (test/old_data.py).
 
 ## Where things are
-In src/, rebate.stet has the arithmetic, and totals.stet and claims.stet have the stored records. state.stet has the changes, and the rules that each must pass. privacy.stet proves what a contractor can't learn, and late_copies.stet that a call with `voided` takes effect at most once. routes.stet, callers.stet, input.stet, replies.stet and refusal.stet are the HTTP side. proofs/found/ has the proofs that took a long search, which `stet prove` writes.
+| Path | What it has |
+|-|-|
+| src/rebate.stet | The arithmetic |
+| src/claims.stet, src/totals.stet | The stored records, and the steps that a claim may take |
+| src/state.stet | The stored tables. The files in src/state/ are its parts |
+| src/state/reads.stet | What callers may read |
+| src/state/changes.stet, waiting_list.stet, runs.stet | The changes |
+| src/state/rules.stet | The rules that every change has to pass |
+| src/state/specs.stet, privacy.stet, late_copies.stet | Definitions and proofs, which never run |
+| src/routes.stet, callers.stet, input.stet, replies.stet, refusal.stet | The HTTP side |
+| src/*.tests | The tests. They share clients.tests, examples.tests and model.tests |
+| test/, slow/ | Scripts that drive the built program. They share test/harness.py |
+| proofs/found/ | The proofs that took a long search, which `stet prove` writes |
