@@ -6,15 +6,14 @@ import ./values { AfterId, DwellingRef, Measurements, PageSize, Ref }
 
 pub type Status = waiting | reserved | paid | failed | cancelled
 
-// The part of a claim that's fixed once it's accepted, except that R14 can lower the amount and
-// R15 can correct the dwelling.
+// What was claimed, and what was awarded for it.
 pub data Terms {
   contractor: Text,
-  dwelling: DwellingRef,
+  dwelling: DwellingRef,  // A correction changes this (R15).
   element: Element,
   work: Measurements,
   quote: Size,
-  amount: Amount,
+  amount: Amount,  // A reopening may lower this (R14).
 }
 
 pub data Inspection { inspector: Text, measured: Measurements }
@@ -73,42 +72,57 @@ pub fn Claim.is_paid_what_it_earned(self) -> Bool {
   @payout == min(@terms.amount, earned) and @status == if earned > 0 { :paid } else { :failed }
 }
 
-// R14, stated of a claim whose inspection has just been undone. Its amount depends on its dwelling,
-// so that has its own rule in `State.rules`.
-fn Claim.reopens_as(self, next: Claim) -> Bool {
+// What one change can do to a claim that's already saved.
+type Step = reserve | inspect | cancel | send | reopen | correct
+
+// R9. The two statuses are enough to tell which step a claim took, if it's one that's allowed.
+table step_between(from: Status, to: Status) -> Step? {
+  :waiting              | :reserved             => :reserve
+  :reserved             | :paid or :failed      => :inspect
+  :waiting or :reserved | :cancelled            => :cancel
+  :paid                 | :paid                 => :send
+  :paid or :failed      | :waiting or :reserved => :reopen
+  :waiting              | :waiting              => :correct
+  :reserved             | :reserved             => :correct
+  _                     | _                     => none
+}
+
+// Whether `next` is one step on from this claim, and differs only in what that step may change.
+pub fn Claim.may_become(self, next: Claim) -> Bool {
+  step = step_between(@status, next.status) else return false
+  match step {
+    :reserve | :inspect | :cancel =>
+      next.terms == @terms and next.voided == @voided and next.payment is none
+    :send => @is_due() and next == Claim { ..self, payment: next.payment }
+    :reopen => @is_reopened_as(next)
+    :correct => @is_corrected_as(next)
+  }
+}
+
+// R14. The new amount depends on the dwelling, so that has a rule of its own in `claim_rules`.
+fn Claim.is_reopened_as(self, next: Claim) -> Bool {
   inspection = @inspection else return false
   @payment is none
-    and next.is_open()
     and next.terms == Terms { ..@terms, amount: next.terms.amount }
     and next.voided == @voided + [Voided { inspection, payout: @payout }]
 }
 
-// R15, stated of a claim whose dwelling has just been changed.
+// R15.
 fn Claim.is_corrected_as(self, next: Claim) -> Bool {
-  @is_open() and next == Claim { ..self, terms: Terms { ..@terms, dwelling: next.terms.dwelling } }
-}
-
-// R9, and the order of the statuses.
-pub fn Claim.may_become(self, next: Claim) -> Bool {
-  if @reopens_as(next) { return true }
-  if next.terms != @terms { return @is_corrected_as(next) }
-  next.voided == @voided and match @status {
-    :waiting => next.status is :reserved | :cancelled
-    :reserved => next.status is :paid | :failed | :cancelled and next.payment is none
-    :paid => @is_due() and next == Claim { ..self, payment: next.payment }
-    :failed | :cancelled => false
-  }
+  dwelling = next.terms.dwelling
+  dwelling != @terms.dwelling and next == Claim { ..self, terms: Terms { ..@terms, dwelling } }
 }
 
 // Whether this caller may be the one whose call leaves the claim as it now is.
 pub fn Claim.may_be_saved_by(self, caller: Str, old_row: Claim?) -> Bool {
   role = role_of(caller)
   was = old_row else return role is :contractor and caller == @terms.contractor
-  if not was.is_open() or was.terms.dwelling != @terms.dwelling { return role is :office }
-  match @status {
-    :waiting | :reserved => true  // Anyone's call may free the money for it.
-    :paid | :failed => role is :inspector and @inspection?.inspector == caller
-    :cancelled => role is :office or caller == @terms.contractor
+  step = step_between(was.status, @status) else return false
+  match step {
+    :reserve => true  // Anyone's call may free the money for it.
+    :inspect => role is :inspector and @inspection?.inspector == caller
+    :cancel => role is :office or caller == @terms.contractor
+    :send | :reopen | :correct => role is :office
   }
 }
 

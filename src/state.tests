@@ -107,7 +107,7 @@ test "an element that's paid for, reserved or waiting can't be claimed again" {
     == "a new, reopened or corrected claim has its element to itself"
 }
 
-test "a claim's terms are fixed, and so is all of a paid one" {
+test "a claim can't be given to another contractor, and an inspection can't be overwritten" {
   rule = "a claim takes only the allowed steps"
   expect broken_by("ann", state => state.edit_claim(3, row => row.terms.contractor = "bob")) == rule
   expect broken_by("inspector2", state => {
