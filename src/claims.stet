@@ -142,11 +142,19 @@ pub data Filter {
   limit: PageSize = 50,
 }
 
-// The key that due claims have in an index by payment run. No ref is empty.
-pub const no_run = ""
+// The claims that match all of a filter's conditions, whoever's they are.
+pub type Selection = all | with_status(Status) | due | in_run(Ref) | nothing
 
-// The key of the line that this claim is part of, once a run has taken it.
-pub fn Claim.line_key(self) -> (Text, Text) { (@payment else no_run, @terms.contractor) }
+pub fn Filter.selection(self) -> Selection {
+  // Only a paid claim is due or in a run, and none is both.
+  match (@status, @payment, @is_due_only) {
+    (none, none, false) => :all
+    (some(status), none, false) => :with_status(status)
+    (none | some(:paid), none, true) => :due
+    (none | some(:paid), some(ref), false) => :in_run(ref)
+    else => :nothing
+  }
+}
 
 pub data ClaimIndexes {
   status: store.Index<Text>,
@@ -154,7 +162,10 @@ pub data ClaimIndexes {
   contractor_and_status: store.Index<(Text, Text)>,
   // The open or paid claim for an element of a dwelling. The store refuses a second one.
   dwelling_and_element: store.Index<(Text, Text)>,
-  // These two have only the paid claims.
+  // These two have only the due claims. The first has them all under one key.
+  due: store.Index<()>,
+  due_by_contractor: store.Index<Text>,
+  // These two have only the claims that a run has taken.
   payment: store.Index<Text>,
   contractor_and_payment: store.Index<(Text, Text)>,
 }
@@ -168,10 +179,14 @@ pub ClaimIndexes is store.Indexes<Int, Claim> {
       @dwelling_and_element.add_unique((row.terms.dwelling, row.terms.element.name))
     }
 
-    if row.status is :paid {
-      run: Str = row.payment else no_run
-      @payment.add(run)
-      @contractor_and_payment.add((row.terms.contractor, run))
+    if row.is_due() {
+      @due.add(())
+      @due_by_contractor.add(row.terms.contractor)
+    }
+
+    if row.payment is some(ref) {
+      @payment.add(ref)
+      @contractor_and_payment.add((row.terms.contractor, ref))
     }
   }
 }

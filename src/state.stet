@@ -7,7 +7,7 @@ import error
 import server/saved_state { Tx }
 import server/store
 import ./callers { role_of }
-import ./claims { Claim, ClaimIndexes, Filter, Inspection, Status, Terms, Voided, may_see, no_run }
+import ./claims { Claim, ClaimIndexes, Filter, Inspection, Status, Terms, Voided, may_see }
 import ./rebate { Element }
 import ./refusal { Refusal }
 import ./replies { ClaimReply, PaymentReply }

@@ -19,31 +19,25 @@ pub fn State.ids_for(self, viewer: Str, filter: Filter) -> List<Int> {
   }
 
   (after, most) = (filter.after, filter.limit + 1)
-  if filter.payment is not none or filter.is_due_only {
-    // Only a paid claim is due or in a run, and none is both.
-    if filter.status is some(status) and status is not :paid { return [] }
-    if filter.payment is not none and filter.is_due_only { return [] }
+  matching = match (filter.selection(), role_of(viewer)) {
+    (:nothing, _) => return []
 
-    run = filter.payment else no_run
-    paid = match role_of(viewer) {
-      :contractor => @claims.all_with_key(it => it.contractor_and_payment, (viewer, run))
-      :office | :inspector => @claims.all_with_key(it => it.payment, run)
-    }
+    // This needs no index, so its walk has a type of its own.
+    (:all, :office | :inspector) => return @claims.all().after(after).limit(most).keys()
+    (:with_status(status), :office | :inspector) =>
+      @claims.all_with_key(it => it.status, status.name)
+    (:due, :office | :inspector) => @claims.all_with_key(it => it.due, ())
+    (:in_run(ref), :office | :inspector) => @claims.all_with_key(it => it.payment, ref)
 
-    return paid.after(after).limit(most).keys()
+    (:all, :contractor) => @claims.all_with_key(it => it.contractor, viewer)
+    (:with_status(status), :contractor) =>
+      @claims.all_with_key(it => it.contractor_and_status, (viewer, status.name))
+    (:due, :contractor) => @claims.all_with_key(it => it.due_by_contractor, viewer)
+    (:in_run(ref), :contractor) =>
+      @claims.all_with_key(it => it.contractor_and_payment, (viewer, ref))
   }
 
-  match (role_of(viewer), filter.status) {
-    (:contractor, none) =>
-      @claims.all_with_key(it => it.contractor, viewer).after(after).limit(most).keys()
-    (:contractor, some(status)) => {
-      own = @claims.all_with_key(it => it.contractor_and_status, (viewer, status.name))
-      own.after(after).limit(most).keys()
-    }
-    (:office | :inspector, none) => @claims.all().after(after).limit(most).keys()
-    (:office | :inspector, some(status)) =>
-      @claims.all_with_key(it => it.status, status.name).after(after).limit(most).keys()
-  }
+  matching.after(after).limit(most).keys()
 }
 
 pub fn State.dwelling(self, ref: Str) -> Dwelling {

@@ -85,7 +85,7 @@ inline fn payment_run_rules(before: State, after: State, edit tx: Tx) {
 
   run_total_adds_up = after.claims.totals_match(
     before.claims,
-    key: row => row.line_key().0,
+    key: row => line_key(row).0,
     amount: row => row.sent(),
     totals: after.payments,
     totals_before: before.payments,
@@ -97,7 +97,7 @@ inline fn payment_run_rules(before: State, after: State, edit tx: Tx) {
 
   line_total_adds_up = after.claims.totals_match(
     before.claims,
-    key: row => row.line_key(),
+    key: row => line_key(row),
     amount: row => row.sent(),
     totals: after.lines,
     totals_before: before.lines,
@@ -109,7 +109,7 @@ inline fn payment_run_rules(before: State, after: State, edit tx: Tx) {
 
   line_count_adds_up = after.claims.totals_match(
     before.claims,
-    key: row => row.line_key(),
+    key: row => line_key(row),
     amount: row => if row.payment is none { 0 } else { 1 },
     totals: after.lines,
     totals_before: before.lines,
@@ -123,6 +123,10 @@ inline fn payment_run_rules(before: State, after: State, edit tx: Tx) {
     proved require if before.paid_is_due_or_sent() { after.paid_is_due_or_sent() }
   }
 }
+
+// The run and the contractor whose line this claim counts in. `totals_match` needs a key for every
+// claim, but one that no run has taken adds 0, so it doesn't matter which that one gets.
+fn line_key(row: Claim) -> (Text, Text) { (row.payment else "", row.terms.contractor) }
 
 // R4 and R5, for a claim that comes to a dwelling.
 inline fn admission_rules(before: State, after: State, edit tx: Tx) {
