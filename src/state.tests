@@ -42,10 +42,11 @@ test "a deposit is final, and the totals follow the rows" {
 
 // Saves a claim without `State.submit`, and keeps the totals in step with it.
 fn State.forge(edit self, id: Int, row: Claim) {
-  var totals = @dwelling(row.terms.dwelling)
-  totals.hold(row.terms.amount)
-  if not row.is_open() { totals.settle(row.terms.amount, row.payout) }
-  @dwellings.put(row.terms.dwelling, totals)
+  @edit_dwelling(row.terms.dwelling, totals => {
+    totals.hold(row.terms.amount)
+    if not row.is_open() { totals.settle(row.terms.amount, row.payout) }
+  })
+
   @claims.insert(id, row)
 }
 
@@ -250,10 +251,8 @@ test "a failed claim can't be reopened once another has its element" {
 // Changes a waiting claim's amount, and keeps its dwelling's totals in step with it.
 fn State.set_amount(edit self, id: Int, amount: rebate.Amount) {
   row = @claim_for("office", id)
-  var totals = @dwelling(row.terms.dwelling)
-  totals.settle(row.terms.amount, 0)
-  totals.hold(amount)
-  @dwellings.put(row.terms.dwelling, totals)
+  @edit_dwelling(row.terms.dwelling, totals => totals.release(row.terms.amount))
+  @edit_dwelling(row.terms.dwelling, totals => totals.hold(amount))
   @edit_claim(id, changed => changed.terms.amount = amount)
 }
 
@@ -288,11 +287,8 @@ test "an amount never rises, and falls only as far as its own reopening needs" {
 // Moves an open claim without `State.correct_dwelling`, and keeps the totals in step with it.
 fn State.move_claim(edit self, id: Int, dwelling: DwellingRef) {
   row = @claim_for("office", id)
-  var from = @dwelling(row.terms.dwelling), to = @dwelling(dwelling)
-  from.settle(row.terms.amount, 0)
-  to.hold(row.terms.amount)
-  @dwellings.put(row.terms.dwelling, from)
-  @dwellings.put(dwelling, to)
+  @edit_dwelling(row.terms.dwelling, totals => totals.release(row.terms.amount))
+  @edit_dwelling(dwelling, totals => totals.hold(row.terms.amount))
   @edit_claim(id, moved => moved.terms.dwelling = dwelling)
 }
 

@@ -76,6 +76,9 @@ pub fn Dwelling.hold(edit self, amount: Amount) {
   @held += amount
 }
 
+// Ends a hold with nothing paid, so all of it becomes room again.
+pub fn Dwelling.release(edit self, amount: Amount) { @held -= amount }
+
 // Ends a hold. What isn't paid out becomes room again.
 pub fn Dwelling.settle(edit self, amount: Amount, payout: Size) {
   proved require payout <= amount

@@ -65,9 +65,9 @@ pub fn State.submit(
 
   claim @fund.deposited == old @fund.deposited
 
-  var totals = @dwelling(dwelling)
+  so_far = @dwelling(dwelling)
   quote = rebate.quote(element, work)
-  amount = match rebate.award(quote, totals.paid, totals.held) {
+  amount = match rebate.award(quote, so_far.paid, so_far.held) {
     :not_eligible => fail Refusal.not_eligible.error()
     _ if @is_claimed(dwelling, element) => fail Refusal.duplicate_claim.error()
     :dwelling_cap => fail Refusal.dwelling_cap.error()
@@ -78,8 +78,7 @@ pub fn State.submit(
 
   id = @claims.size() + 1  // No claim is ever deleted.
   @claims.insert(id, Claim { terms: Terms { contractor, dwelling, element, work, quote, amount } })
-  totals.hold(amount)
-  @dwellings.put(dwelling, totals)
+  @edit_dwelling(dwelling, totals => totals.hold(amount))
   @promote()
   id
 }
@@ -173,8 +172,7 @@ pub fn State.reopen(edit self, caller: Str, id: Int, voided_seen: VoidedCount? =
   }
 
   // A paid claim is cut to what fits, which is at least its payout. A failed one has to fit whole.
-  var totals = @dwelling(row.terms.dwelling)
-  amount = min(row.terms.amount, totals.room() + row.payout)
+  amount = min(row.terms.amount, @dwelling(row.terms.dwelling).room() + row.payout)
   if row.status is :failed and amount < row.terms.amount { fail Refusal.dwelling_cap.error() }
   if @is_at_open_limit(row.terms.contractor) or row.voided.size >= max_reopenings {
     fail Refusal.limit_reached.error()
@@ -184,8 +182,7 @@ pub fn State.reopen(edit self, caller: Str, id: Int, voided_seen: VoidedCount? =
   voided = row.voided + [Voided { inspection, payout: row.payout }]
   @claims.put(id, Claim { ..row, terms, status: :waiting, payout: 0, inspection: none, voided })
   @fund.void(row.payout)
-  totals.reopen(amount, row.payout)
-  @dwellings.put(row.terms.dwelling, totals)
+  @edit_dwelling(row.terms.dwelling, totals => totals.reopen(amount, row.payout))
   @promote()
 }
 
@@ -222,15 +219,11 @@ pub fn State.correct_dwelling(edit self, caller: Str, id: Int, dwelling: Dwellin
   if not row.is_open() { fail Refusal.wrong_state.error() }
   if dwelling == row.terms.dwelling { return }
   if @is_claimed(dwelling, row.terms.element) { fail Refusal.duplicate_claim.error() }
-
-  var corrected = @dwelling(dwelling), mistyped = @dwelling(row.terms.dwelling)
-  if row.terms.amount > corrected.room() { fail Refusal.dwelling_cap.error() }
+  if row.terms.amount > @dwelling(dwelling).room() { fail Refusal.dwelling_cap.error() }
 
   @claims.put(id, Claim { ..row, terms: Terms { ..row.terms, dwelling } })
-  mistyped.settle(row.terms.amount, 0)
-  @dwellings.put(row.terms.dwelling, mistyped)
-  corrected.hold(row.terms.amount)
-  @dwellings.put(dwelling, corrected)
+  @edit_dwelling(row.terms.dwelling, mistyped => mistyped.release(row.terms.amount))
+  @edit_dwelling(dwelling, corrected => corrected.hold(row.terms.amount))
 }
 
 // ## What the changes share
@@ -284,7 +277,12 @@ fn State.settle_totals(edit self, was: Claim, payout: Size) {
   proved require payout <= was.terms.amount
 
   if was.status is :reserved { @fund.settle(was.terms.amount, payout) }
-  var totals = @dwelling(was.terms.dwelling)
-  totals.settle(was.terms.amount, payout)
-  @dwellings.put(was.terms.dwelling, totals)
+  @edit_dwelling(was.terms.dwelling, totals => totals.settle(was.terms.amount, payout))
+}
+
+// Changes a dwelling's totals, and gives it a row if it has none yet.
+inline fn State.edit_dwelling(edit self, ref: Str, change: fn(edit Dwelling)) {
+  var totals = @dwelling(ref)
+  change(edit totals)
+  @dwellings.put(ref, totals)
 }
