@@ -162,8 +162,8 @@ pub data ClaimIndexes {
   contractor_and_status: store.Index<(Text, Text)>,
   // The open or paid claim for an element of a dwelling. The store refuses a second one.
   dwelling_and_element: store.Index<(Text, Text)>,
-  // These two have only the due claims. The first has them all under one key.
-  due: store.Index<()>,
+  // These two have only the due claims. The first has them all under `true`.
+  is_due: store.Index<Bool>,
   due_by_contractor: store.Index<Text>,
   // These two have only the claims that a run has taken.
   payment: store.Index<Text>,
@@ -180,7 +180,7 @@ pub ClaimIndexes is store.Indexes<Int, Claim> {
     }
 
     if row.is_due() {
-      @due.add(())
+      @is_due.add(true)
       @due_by_contractor.add(row.terms.contractor)
     }
 

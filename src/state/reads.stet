@@ -26,7 +26,7 @@ pub fn State.ids_for(self, viewer: Str, filter: Filter) -> List<Int> {
     (:all, :office | :inspector) => return @claims.all().after(after).limit(most).keys()
     (:with_status(status), :office | :inspector) =>
       @claims.all_with_key(it => it.status, status.name)
-    (:due, :office | :inspector) => @claims.all_with_key(it => it.due, ())
+    (:due, :office | :inspector) => @claims.all_with_key(it => it.is_due, true)
     (:in_run(ref), :office | :inspector) => @claims.all_with_key(it => it.payment, ref)
 
     (:all, :contractor) => @claims.all_with_key(it => it.contractor, viewer)

@@ -1,9 +1,7 @@
 // The rules that every change has to follow, whichever route made it. A change that breaks one gets
 // 500, and saves nothing. Each rule reads only the changed rows.
 //
-// `guard_rule` checks a rule, and `keeps_rule` has it proved as well. What's under `skips_proof`
-// depends on rows that a change may not touch, so it's proved from one state to the next, starting
-// at `new_state_is_valid`.
+// `guard_rule` checks a rule, and `keeps_rule` has it proved as well.
 part of state
 
 pub State is saved_state.Stored {
@@ -16,11 +14,17 @@ pub State is saved_state.Stored {
     claim_rules(before, after, edit tx)
     waiting_list_rules(before, after, edit tx)
     role_rules(before, after, edit tx)
+
+    // This is proved from one state to the next, starting at `new_state_is_valid`. Keep it here:
+    // the groups' proofs only reach the routes if this function has a `proved require` too.
+    if not tx.skips_proof {
+      proved require if before.paid_is_due_or_sent() { after.paid_is_due_or_sent() }
+    }
   }
 }
 
 // R2 and R10.
-inline fn fund_rules(before: State, after: State, edit tx: Tx) {
+fn fund_rules(before: State, after: State, edit tx: Tx) {
   deposits_are_final = after.deposits.all_old_rows(before.deposits, _ => false)
   kept_deposits_are_final = tx.keeps_rule("a deposit never changes", deposits_are_final)
   proved require kept_deposits_are_final
@@ -44,7 +48,7 @@ inline fn fund_rules(before: State, after: State, edit tx: Tx) {
 }
 
 // R3.
-inline fn dwelling_rules(before: State, after: State, edit tx: Tx) {
+fn dwelling_rules(before: State, after: State, edit tx: Tx) {
   dwelling_paid_adds_up = after.claims.totals_match(
     before.claims,
     key: row => row.terms.dwelling,
@@ -71,7 +75,7 @@ inline fn dwelling_rules(before: State, after: State, edit tx: Tx) {
 }
 
 // R13.
-inline fn payment_run_rules(before: State, after: State, edit tx: Tx) {
+fn payment_run_rules(before: State, after: State, edit tx: Tx) {
   runs_are_final = after.payments.all_old_rows(before.payments, _ => false)
     and after.lines.all_changes(before.lines, ((ref, _), _, _) => not before.payments.has(ref))
   kept_runs_are_final = tx.keeps_rule("a run never changes", runs_are_final)
@@ -118,10 +122,6 @@ inline fn payment_run_rules(before: State, after: State, edit tx: Tx) {
   kept_line_count_adds_up =
     tx.keeps_rule("a line's count is the number of its claims", line_count_adds_up)
   proved require kept_line_count_adds_up
-
-  if not tx.skips_proof {
-    proved require if before.paid_is_due_or_sent() { after.paid_is_due_or_sent() }
-  }
 }
 
 // The run and the contractor whose line this claim counts in. `totals_match` needs a key for every
@@ -129,7 +129,7 @@ inline fn payment_run_rules(before: State, after: State, edit tx: Tx) {
 fn line_key(row: Claim) -> (Text, Text) { (row.payment else "", row.terms.contractor) }
 
 // R4 and R5, for a claim that comes to a dwelling.
-inline fn admission_rules(before: State, after: State, edit tx: Tx) {
+fn admission_rules(before: State, after: State, edit tx: Tx) {
   starts_as_awarded = after.claims.all_changes(before.claims, (_, old_row, new_row) => {
     if old_row is not none { return true }
     new_row is some(row) and row.starts_as_awarded(before.dwelling(row.terms.dwelling).room())
@@ -165,7 +165,7 @@ inline fn admission_rules(before: State, after: State, edit tx: Tx) {
 }
 
 // R7, R9, R14 and R15, for what becomes of a claim.
-inline fn claim_rules(before: State, after: State, edit tx: Tx) {
+fn claim_rules(before: State, after: State, edit tx: Tx) {
   // If the dwelling is left with no room, then the amount fell no further than it had to.
   amounts_stand = after.claims.all_changes(before.claims, (_, old_row, new_row) => {
     (some(was), some(row)) = (old_row, new_row) else return true
@@ -199,7 +199,7 @@ inline fn claim_rules(before: State, after: State, edit tx: Tx) {
 }
 
 // R6.
-inline fn waiting_list_rules(before: State, after: State, edit tx: Tx) {
+fn waiting_list_rules(before: State, after: State, edit tx: Tx) {
   head = after.first_waiting(1)
 
   // A claim that was already reserved keeps its reservation when it's corrected, even if an
@@ -215,13 +215,14 @@ inline fn waiting_list_rules(before: State, after: State, edit tx: Tx) {
   head_is_unaffordable = head.all(((_, row)) => row.terms.amount > after.fund.available())
   tx.guard_rule("the first waiting claim needs more than is available", head_is_unaffordable)
 
+  // This depends on rows that a change may not touch, so it's proved from one state to the next.
   if not tx.skips_proof {
     proved require if before.head_needs_more() { after.head_needs_more() and head_is_unaffordable }
   }
 }
 
 // Who may make each change.
-inline fn role_rules(before: State, after: State, edit tx: Tx) {
+fn role_rules(before: State, after: State, edit tx: Tx) {
   is_office = role_of(tx.user_id) is :office
   role_allows_it = after.deposits.all_changes(before.deposits, (_, _, _) => is_office)
     and after.claims.all_changes(before.claims, (_, old_row, new_row) => {

@@ -73,5 +73,5 @@ fn State.due_ids(self) -> List<Int> {
     every j in i + 1..result.size { result[i] < result[j] }
   }
 
-  @claims.all_with_key(it => it.due, ()).keys()
+  @claims.all_with_key(it => it.is_due, true).keys()
 }
