@@ -18,11 +18,15 @@ def token(name):
     return name.ljust(16, "-")
 
 
-@contextmanager
 def server(folder, name_size=0):
-    """Runs the program on a data folder, and ends it with SIGKILL. Names but the office's are padded."""
+    """Runs the program for the office, an inspector and CONTRACTORS. Names but the office's are padded."""
     others = [f"{name.ljust(name_size, '_')}:{token(name)}" for name in ["inspector"] + CONTRACTORS]
-    tokens = ",".join([f"office:{token('office')}"] + others)
+    return program(folder, ",".join([f"office:{token('office')}"] + others))
+
+
+@contextmanager
+def program(folder, tokens):
+    """Runs the program on a data folder, and ends it with SIGKILL."""
     env = dict(os.environ, DATA=folder, TOKENS=tokens)
     with open("log", "ab") as log:
         process = subprocess.Popen([os.environ["PROGRAM"]], env=env, stdout=subprocess.PIPE, stderr=log)
